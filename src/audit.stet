@@ -1,0 +1,73 @@
+// Checks shares against the rules, whoever chose them, and works out what they leave.
+pub module
+
+import ./funding { Amount, Expense, Grant, Share }
+
+pub data Plan {
+  shares: List<Share>,
+  uncovered: List<Amount>,  // For each expense, the part that no grant pays.
+  returned: List<Amount>,   // For each grant, what goes back to its funder.
+}
+
+// Whether `uncovered` and `returned` are exactly what the plan's shares leave.
+pub spec fn adds_up(grants: [Grant], expenses: [Expense], plan: Plan) -> Bool {
+  is_uncovered(expenses, plan.shares, plan.uncovered)
+    and is_returned(grants, plan.shares, plan.returned)
+}
+
+pub spec fn is_uncovered(expenses: [Expense], shares: [Share], uncovered: [Amount]) -> Bool {
+  uncovered.size == expenses.size and every at, expense in expenses {
+    uncovered[at].units == expense.amount.units - funding.paid_for(shares, at)
+  }
+}
+
+pub spec fn is_returned(grants: [Grant], shares: [Share], returned: [Amount]) -> Bool {
+  returned.size == grants.size and every at, grant in grants {
+    returned[at].units == grant.total.units - funding.paid_by(shares, at)
+  }
+}
+
+// Returns the plan that these shares make, or none if they break a rule.
+pub fn check(grants: [Grant], expenses: [Expense], take shares: List<Share>) -> Plan? {
+  claim if result is some(plan) {
+    plan.shares == old shares
+      and funding.is_allowed(grants, expenses, plan.shares)
+      and adds_up(grants, expenses, plan)
+  }
+
+  var uncovered: List<Amount> = expenses.map(expense => expense.amount)
+  var returned: List<Amount> = grants.map(grant => grant.total)
+  var room = grants.map(grant => grant.caps)
+  for at, share in shares {
+    invariant funding.pays_only_eligible_costs(grants, expenses, shares[..at])
+    invariant is_uncovered(expenses, shares[..at], uncovered)
+    invariant is_returned(grants, shares[..at], returned)
+    invariant is_room(grants, expenses, shares[..at], room)
+
+    grant = try grants.get(share.grant)
+    expense = try expenses.get(share.expense)
+    if not grant.may_pay(expense) { return none }
+
+    under_cap = try room[share.grant].get(expense.category)
+    room[share.grant][expense.category] = try Amount.of(under_cap - share.amount)
+    uncovered[share.expense] = try Amount.of(uncovered[share.expense] - share.amount)
+    returned[share.grant] = try Amount.of(returned[share.grant] - share.amount)
+  }
+
+  Plan { shares, uncovered, returned }
+}
+
+// Whether `room` has what the shares leave under each cap of each grant.
+spec fn is_room(
+  grants: [Grant],
+  expenses: [Expense],
+  shares: [Share],
+  room: [Map<Text, Amount>],
+) -> Bool {
+  room.size == grants.size and every at, grant in grants {
+    every category, cap in grant.caps {
+      room[at].get(category) is some(left)
+        and left.units == cap.units - funding.paid_in(expenses, shares, at, category)
+    }
+  }
+}

@@ -1,0 +1,40 @@
+import ./fixtures { expense, grant, share }
+
+fn check_sample(shares: [Share]) -> Plan? {
+  grants = [
+    grant("Arts", 100, (10, 20), [("rent", 60), ("food", 70)]),
+    grant("Bank", 500, (1, 99), [("rent", 500)]),
+  ]
+
+  expenses = [
+    expense("first day", 10, "rent", 50),
+    expense("last day", 20, "rent", 50),
+    expense("lunch", 15, "food", 80),
+    expense("too early", 9, "rent", 5),
+    expense("too late", 21, "rent", 5),
+  ]
+
+  check(grants, expenses, shares)
+}
+
+test "shares may reach every limit exactly" {
+  shares = [share(0, 0, 50), share(1, 0, 10), share(1, 1, 40), share(2, 0, 40)]
+  expect check_sample(shares) == Plan { shares, uncovered: [0, 0, 40, 5, 5], returned: [0, 460] }
+}
+
+test "a cent over an expense, a cap or a total is refused" {
+  expect check_sample([share(0, 0, 25), share(0, 1, 25.01)]) is none
+  expect check_sample([share(0, 0, 50), share(1, 0, 10.01)]) is none
+  expect check_sample([share(0, 0, 50), share(2, 0, 50.01)]) is none
+}
+
+test "a share outside its grant's dates or categories is refused" {
+  expect check_sample([share(3, 0, 1)]) is none
+  expect check_sample([share(4, 0, 1)]) is none
+  expect check_sample([share(2, 1, 1)]) is none
+}
+
+test "a share of an expense or a grant that doesn't exist is refused" {
+  expect check_sample([share(5, 0, 1)]) is none
+  expect check_sample([share(0, 2, 1)]) is none
+}

@@ -1,0 +1,87 @@
+// Grants, expenses, and the rules about which may pay for which.
+pub module
+
+import time
+
+pub type Money = Decimal(2)
+pub type Amount = Money where it >= 0
+
+pub data Grant {
+  name: Text,
+  total: Amount,
+  start: time.Date,         // The first day that it pays for.
+  end: time.Date,           // The last day that it pays for.
+  caps: Map<Text, Amount>,  // The only categories that it pays for, and the most for each.
+} where start <= end
+
+pub data Expense { id: Text, date: time.Date, category: Text, amount: Amount }
+
+// The part of one expense that one grant pays. Both are named by their positions in their lists.
+pub data Share { expense: Size, grant: Size, amount: Amount }
+
+pub fn Grant.may_pay(self, expense: Expense) -> Bool {
+  claim result == is_eligible(self, expense)
+
+  @start <= expense.date <= @end and @caps.has(expense.category)
+}
+
+// ## The rules, as claims use them. Sums are in cents.
+
+// Whether these shares keep every rule.
+pub spec fn is_allowed(grants: [Grant], expenses: [Expense], shares: [Share]) -> Bool {
+  pays_only_eligible_costs(grants, expenses, shares)
+    and funds_nothing_twice(expenses, shares)
+    and is_within_caps(grants, expenses, shares)
+    and is_within_totals(grants, shares)
+}
+
+pub spec fn is_eligible(grant: Grant, expense: Expense) -> Bool {
+  grant.caps.has(expense.category) and grant.start <= expense.date and expense.date <= grant.end
+}
+
+pub spec fn pays_only_eligible_costs(
+  grants: [Grant],
+  expenses: [Expense],
+  shares: [Share],
+) -> Bool {
+  every share in shares {
+    share.grant < grants.size
+      and share.expense < expenses.size
+      and is_eligible(grants[share.grant], expenses[share.expense])
+  }
+}
+
+pub spec fn funds_nothing_twice(expenses: [Expense], shares: [Share]) -> Bool {
+  every at, expense in expenses { paid_for(shares, at) <= expense.amount.units }
+}
+
+pub spec fn is_within_caps(grants: [Grant], expenses: [Expense], shares: [Share]) -> Bool {
+  every at, grant in grants {
+    every category, cap in grant.caps { paid_in(expenses, shares, at, category) <= cap.units }
+  }
+}
+
+pub spec fn is_within_totals(grants: [Grant], shares: [Share]) -> Bool {
+  every at, grant in grants { paid_by(shares, at) <= grant.total.units }
+}
+
+// What all the grants pay for one expense.
+pub spec fn paid_for(shares: [Share], expense: Int) -> Int {
+  shares.sum(share => if share.expense == expense { share.amount.units } else { 0 })
+}
+
+// What one grant pays in all.
+pub spec fn paid_by(shares: [Share], grant: Int) -> Int {
+  shares.sum(share => if share.grant == grant { share.amount.units } else { 0 })
+}
+
+// What one grant pays in one category.
+pub spec fn paid_in(expenses: [Expense], shares: [Share], grant: Int, category: Text) -> Int {
+  shares.sum(share => {
+    if share.grant == grant and is_in(expenses, share, category) { share.amount.units } else { 0 }
+  })
+}
+
+pub spec fn is_in(expenses: [Expense], share: Share, category: Text) -> Bool {
+  share.expense < expenses.size and expenses[share.expense].category == category
+}

@@ -1,0 +1,52 @@
+import ./fixtures { expense, grant, share }
+
+test "a cost moves off a flexible grant to make room for one that nothing else covers" {
+  grants = [
+    grant("Flexible", 100, (1, 30), [("rent", 100), ("travel", 100)]),
+    grant("Rent only", 100, (1, 60), [("rent", 100)]),
+  ]
+
+  expenses = [expense("office", 1, "rent", 100), expense("train", 2, "travel", 100)]
+  expect plan(grants, expenses)
+    == Plan { shares: [share(0, 1, 100), share(1, 0, 100)], uncovered: [0, 0], returned: [0, 0] }
+}
+
+test "an expense is split among grants, to the cent" {
+  grants = [
+    grant("Capped", 90, (1, 30), [("rent", 33.33)]),
+    grant("Small", 50.01, (1, 30), [("rent", 90)]),
+  ]
+
+  expect plan(grants, [expense("office", 5, "rent", 100)]) == Plan {
+    shares: [share(0, 0, 33.33), share(0, 1, 50.01)],
+    uncovered: [16.66],
+    returned: [56.67, 0],
+  }
+}
+
+test "a grant pays on its first and last days, and on none outside them" {
+  expenses = [9, 10, 20, 21].map(on_day => expense("day {on_day}", on_day, "rent", 1))
+  expect plan([grant("Arts", 9, (10, 20), [("rent", 9)])], expenses).uncovered == [1, 0, 0, 1]
+}
+
+test "in a tie, the grant that ends first is spent first, and then the first by name" {
+  grants = [
+    grant("A", 10, (1, 90), [("rent", 10)]),
+    grant("C", 10, (1, 30), [("rent", 10)]),
+    grant("B", 10, (1, 30), [("rent", 10)]),
+  ]
+
+  expect plan(grants, [expense("office", 5, "rent", 15)]).returned == [10, 5, 0]
+}
+
+test "of costs that the same grants may pay, the oldest is covered first" {
+  expenses = [expense("a", 7, "rent", 6), expense("b", 5, "rent", 6), expense("c", 6, "rent", 6)]
+  expect plan([grant("Arts", 10, (1, 30), [("rent", 10)])], expenses).uncovered == [6, 0, 2]
+}
+
+test "there may be no grants, no expenses, or no money" {
+  expect plan([], []) == Plan { shares: [], uncovered: [], returned: [] }
+  expect plan([], [expense("a", 1, "rent", 6)]).uncovered == [6]
+  expect plan([grant("Arts", 10, (1, 1), [])], []).returned == [10]
+  expect plan([grant("Arts", 10, (1, 1), [("rent", 5)])], [expense("a", 1, "rent", 0)]).shares == []
+}

@@ -65,6 +65,8 @@ pub spec fn is_within_totals(grants: [Grant], shares: [Share]) -> Bool {
   every at, grant in grants { paid_by(shares, at) <= grant.total.units }
 }
 
+pub spec fn paid(shares: [Share]) -> Int { shares.sum(share => share.amount.units) }
+
 // What all the grants pay for one expense.
 pub spec fn paid_for(shares: [Share], expense: Int) -> Int {
   shares.sum(share => if share.expense == expense { share.amount.units } else { 0 })

@@ -1,0 +1,170 @@
+// Shows that no plan could spend more, without trusting the search that made this one.
+//
+// If every share that the rules allow counts against one of a set of limits, then no plan can spend
+// more than those limits add up to. A plan that spends exactly that much is the best there is.
+import time
+import ./funding { Expense, Grant, Share }
+
+pub type Limit = amount(expense: Size) | cap(grant: Size, category: Text) | total(grant: Size)
+
+// Returns a number of cents that no plan can spend more than, or none if a grant could pay for an
+// expense without counting against any of these limits.
+pub fn ceiling(grants: [Grant], expenses: [Expense], limits: Set<Limit>) -> Int? {
+  claim if result is some(most) {
+    every shares: List<Share> {
+      if funding.is_allowed(grants, expenses, shares) { funding.paid(shares) <= most }
+    }
+  }
+
+  if not blocks_every_share(grants, expenses, limits) { return none }
+
+  listed = limits.keys()
+  most = listed.sum(limit => cents(grants, expenses, limit))
+  prove every shares: List<Share> {
+    if funding.is_allowed(grants, expenses, shares) { funding.paid(shares) <= most }
+  } by {
+    limits_bound_spending(grants, expenses, limits, listed, shares)
+  }
+
+  most
+}
+
+// Nothing can be spent against a limit that names no expense, cap or grant.
+fn cents(grants: [Grant], expenses: [Expense], limit: Limit) -> Int {
+  match limit {
+    :amount(expense) => expenses.get(expense)?.amount.units else 0
+    :cap(at, category) => {
+      grant = grants.get(at) else return 0
+      grant.caps.get(category)?.units else 0
+    }
+    :total(grant) => grants.get(grant)?.total.units else 0
+  }
+}
+
+fn blocks_every_share(grants: [Grant], expenses: [Expense], limits: Set<Limit>) -> Bool {
+  claim if result { is_every_share_blocked(grants, expenses, limits) }
+
+  // Expenses with the same date and category have the same payers, so only one needs a look.
+  var checked = Set<(time.Date, Text)>()
+  for at, expense in expenses {
+    invariant every key in checked { are_payers_blocked(grants, limits, key.0, key.1) }
+    invariant is_every_share_blocked(grants, expenses[..at], limits)
+
+    if limits.has(:amount(at)) or checked.has((expense.date, expense.category)) { continue }
+    if not blocks_payers(grants, limits, expense) { return false }
+    checked.add((expense.date, expense.category))
+  }
+
+  true
+}
+
+fn blocks_payers(grants: [Grant], limits: Set<Limit>, expense: Expense) -> Bool {
+  claim if result {
+    are_payers_blocked(grants, limits, expense.date, expense.category)
+  }
+
+  every at, grant in grants {
+    not grant.may_pay(expense) or limits.has(:total(at)) or limits.has(:cap(at, expense.category))
+  }
+}
+
+// ## The proof
+
+spec fn is_every_share_blocked(grants: [Grant], expenses: [Expense], limits: Set<Limit>) -> Bool {
+  every at, expense in expenses {
+    limits.has(:amount(at)) or are_payers_blocked(grants, limits, expense.date, expense.category)
+  }
+}
+
+spec fn are_payers_blocked(
+  grants: [Grant],
+  limits: Set<Limit>,
+  date: time.Date,
+  category: Text,
+) -> Bool {
+  every at, grant in grants {
+    if grant.start <= date <= grant.end and grant.caps.has(category) {
+      limits.has(:total(at)) or limits.has(:cap(at, category))
+    }
+  }
+}
+
+// How much of a share counts against a limit: all of it, or nothing.
+spec fn charge(expenses: [Expense], share: Share, limit: Limit) -> Int {
+  counts = match limit {
+    :amount(expense) => share.expense == expense
+    :cap(grant, category) => share.grant == grant and funding.is_in(expenses, share, category)
+    :total(grant) => share.grant == grant
+  }
+
+  if counts { share.amount.units } else { 0 }
+}
+
+spec fn charges_of(expenses: [Expense], share: Share, limits: [Limit]) -> Int {
+  limits.sum(limit => charge(expenses, share, limit))
+}
+
+spec fn charges_to(expenses: [Expense], shares: [Share], limit: Limit) -> Int {
+  shares.sum(share => charge(expenses, share, limit))
+}
+
+// Adds up all the charges in two ways. By share, they come to at least what's paid. By limit, they
+// come to at most the limits' sum.
+proof fn limits_bound_spending(
+  grants: [Grant],
+  expenses: [Expense],
+  limits: Set<Limit>,
+  listed: [Limit],
+  shares: [Share],
+) {
+  require funding.is_allowed(grants, expenses, shares)
+  require is_every_share_blocked(grants, expenses, limits)
+  require every limit in limits { listed.has(limit) }
+  claim funding.paid(shares) <= listed.sum(limit => cents(grants, expenses, limit))
+
+  prove every share in shares { share.amount.units <= charges_of(expenses, share, listed) } by {
+    if limits.has(:amount(share.expense)) {
+      charged_in_full(expenses, share, listed, :amount(share.expense))
+    } else if limits.has(:total(share.grant)) {
+      charged_in_full(expenses, share, listed, :total(share.grant))
+    } else {
+      charged_in_full(expenses, share, listed, :cap(share.grant, expenses[share.expense].category))
+    }
+  }
+
+  prove every limit in listed {
+    charges_to(expenses, shares, limit) <= cents(grants, expenses, limit)
+  } by {
+    limit_is_kept(grants, expenses, shares, limit)
+  }
+
+  sum_le(shares, share => share.amount.units, share => charges_of(expenses, share, listed))
+  sum_by_rows_or_columns(
+    shares,
+    listed,
+    (share, limit) => charge(expenses, share, limit),
+    share => charges_of(expenses, share, listed),
+    limit => charges_to(expenses, shares, limit),
+  )
+  sum_le(
+    listed,
+    limit => charges_to(expenses, shares, limit),
+    limit => cents(grants, expenses, limit),
+  )
+}
+
+proof fn charged_in_full(expenses: [Expense], share: Share, listed: [Limit], limit: Limit) {
+  require listed.has(limit)
+  claim charge(expenses, share, limit) <= charges_of(expenses, share, listed)
+}
+
+proof fn limit_is_kept(grants: [Grant], expenses: [Expense], shares: [Share], limit: Limit) {
+  require funding.is_allowed(grants, expenses, shares)
+  claim charges_to(expenses, shares, limit) <= cents(grants, expenses, limit)
+
+  match limit {
+    :amount(expense) => prove charges_to(expenses, shares, limit) == funding.paid_for(shares, expense)
+    :cap(grant, category) => prove charges_to(expenses, shares, limit) == funding.paid_in(expenses, shares, grant, category)
+    :total(grant) => prove charges_to(expenses, shares, limit) == funding.paid_by(shares, grant)
+  }
+}

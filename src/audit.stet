@@ -71,3 +71,42 @@ spec fn is_room(
     }
   }
 }
+
+pub proof fn returned_is_unspent(grants: [Grant], expenses: [Expense], plan: Plan) {
+  require funding.is_allowed(grants, expenses, plan.shares), adds_up(grants, expenses, plan)
+  claim plan.returned.sum(amount => amount.units) == funding.unspent(grants, plan.shares)
+
+  first_grants_add_up(grants, plan.shares, plan.returned, grants.size)
+}
+
+proof fn first_grants_add_up(grants: [Grant], shares: [Share], returned: [Amount], count: Int) {
+  require is_returned(grants, shares, returned), 0 <= count <= grants.size
+  claim grants[..count].sum(grant => grant.total.units) - returned[..count].sum(left => left.units)
+    == shares.sum(share => if share.grant < count { share.amount.units } else { 0 })
+
+  if count > 0 { first_grants_add_up(grants, shares, returned, count - 1) }
+}
+
+pub proof fn uncovered_is_unpaid(grants: [Grant], expenses: [Expense], plan: Plan) {
+  require funding.is_allowed(grants, expenses, plan.shares), adds_up(grants, expenses, plan)
+  claim plan.uncovered.sum(amount => amount.units)
+    == expenses.sum(expense => expense.amount.units) - funding.paid(plan.shares)
+
+  first_expenses_add_up(expenses, plan.shares, plan.uncovered, expenses.size)
+}
+
+proof fn first_expenses_add_up(
+  expenses: [Expense],
+  shares: [Share],
+  uncovered: [Amount],
+  count: Int,
+) {
+  require is_uncovered(expenses, shares, uncovered), 0 <= count <= expenses.size
+  claim expenses[..count].sum(cost => cost.amount.units)
+      - uncovered[..count].sum(left => left.units)
+    == shares.sum(share => if share.expense < count { share.amount.units } else { 0 })
+
+  if count > 0 {
+    first_expenses_add_up(expenses, shares, uncovered, count - 1)
+  }
+}

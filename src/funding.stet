@@ -65,6 +65,11 @@ pub spec fn is_within_totals(grants: [Grant], shares: [Share]) -> Bool {
   every at, grant in grants { paid_by(shares, at) <= grant.total.units }
 }
 
+// What goes back to all the funders.
+pub spec fn unspent(grants: [Grant], shares: [Share]) -> Int {
+  grants.sum(grant => grant.total.units) - paid(shares)
+}
+
 pub spec fn paid(shares: [Share]) -> Int { shares.sum(share => share.amount.units) }
 
 // What all the grants pay for one expense.

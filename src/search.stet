@@ -7,40 +7,48 @@
 import time
 import ./flow
 import ./funding { Amount, Expense, Grant, Money, Share }
+import ./limits { Limit }
 
-type Line { grant: Size, node: Size }
+// The shares, and the limits that stop any plan from spending more. Neither has been checked.
+pub data Proposal { shares: List<Share>, bottleneck: Set<Limit> }
+
+type Line { grant: Size, category: Text, node: Size }
 type Payer { grant: Size, edge: Size }
-type Pool { expenses: List<Size>, payers: List<Payer> }  // The oldest expense is first.
+type Pool { node: Size, expenses: List<Size>, payers: List<Payer> }  // The oldest expense is first.
 
 // The expenses' sum has to be less than the largest Money.
-pub fn best_shares(grants: [Grant], expenses: [Expense]) -> List<Share> {
+pub fn propose(grants: [Grant], expenses: [Expense]) -> Proposal {
   var network = flow.Network.new()
   grant_nodes = grants.map(_ => network.add_node())
   order = spending_order(grants)
 
-  var pools = List<Pool>()
+  var all_lines = List<Line>(), pools = List<Pool>()
   for category, members in by_category(expenses) {
     var lines = List<Line>()
     for grant in order {
       cap = grants[grant].caps.get(category) else continue
       node = network.add_node()
       _ = network.add_edge(grant_nodes[grant], node, cap.units)
-      lines.push(Line { grant, node })
+      lines.push(Line { grant, category, node })
     }
 
     for run in runs_with_same_payers(grants, expenses, lines, members) {
       eligible = lines.filter(line => grants[line.grant].may_pay(expenses[run[0]]))
       pools.push(add_pool(edit network, expenses, run, eligible))
     }
+
+    all_lines.append(lines)
   }
 
   for grant in order {
     _ = network.send(grant_nodes[grant], grants[grant].total.units)
   }
 
-  pools
-    .flat_map(pool => share_out(network, expenses, pool))
-    .sorted_by(share => (share.expense, share.grant))
+  shares = pools.flat_map(pool => share_out(network, expenses, pool))
+  Proposal {
+    shares: shares.sorted_by(share => (share.expense, share.grant)),
+    bottleneck: minimum_cut(network, grant_nodes, all_lines, pools),
+  }
 }
 
 // This is the tiebreak. Each grant spends all that it can before the next one starts, so what's
@@ -87,7 +95,7 @@ fn add_pool(
     Payer { grant: line.grant, edge: network.add_edge(line.node, node, Int.max_value()) }
   })
 
-  Pool { expenses: members, payers }
+  Pool { node, expenses: members, payers }
 }
 
 // Hands each grant's payment to the pool's expenses, oldest first. An expense is only split where
@@ -107,4 +115,29 @@ fn share_out(network: flow.Network, expenses: [Expense], pool: Pool) -> List<Sha
   }
 
   shares
+}
+
+// The limits that separate the money that's stuck from the costs that are uncovered. All are full.
+fn minimum_cut(
+  network: flow.Network,
+  grant_nodes: [Size],
+  lines: [Line],
+  pools: [Pool],
+) -> Set<Limit> {
+  var cut = Set<Limit>()
+  for grant, node in grant_nodes {
+    if not network.is_stuck(node) { cut.add(:total(grant)) }
+  }
+
+  for line in lines {
+    if network.is_stuck(grant_nodes[line.grant]) and not network.is_stuck(line.node) {
+      cut.add(:cap(line.grant, line.category))
+    }
+  }
+
+  for pool in pools {
+    if network.is_stuck(pool.node) { cut.extend(pool.expenses.map(at => Limit.amount(at))) }
+  }
+
+  cut
 }

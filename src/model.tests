@@ -1,0 +1,70 @@
+// Compares the planner with trying every plan, on books that hold just a few cents.
+import random
+import ./fixtures { expense, grant }
+import ./funding { Amount, Expense, Grant, Money }
+import ./planner
+
+const categories: List<Text> = ["rent", "food", "fuel"]
+
+fn cents_up_to(edit rng: random.Rng, most: Int) -> Amount { Money.units(rng.below(most + 1)) }
+
+fn random_grants(edit rng: random.Rng, count: Size, days: Int, most_cents: Int) -> List<Grant> {
+  List.filled_by(count, number => {
+    (one, other) = (rng.below(days), rng.below(days))
+    covered = categories.filter(_ => rng.below(4) > 0)
+    caps = covered.map(category => (category, cents_up_to(edit rng, most_cents)))
+    total = cents_up_to(edit rng, most_cents)
+    grant("grant {number}", total, (min(one, other), max(one, other)), caps)
+  })
+}
+
+fn random_expenses(edit rng: random.Rng, count: Size, days: Int, most_cents: Int) -> List<Expense> {
+  List.filled_by(count, number => {
+    category = categories[rng.below(categories.size)]
+    expense("cost {number}", rng.below(days), category, cents_up_to(edit rng, most_cents))
+  })
+}
+
+// Gives each cent of cost to each grant that can take it, or to none. Returns every list of what
+// the grants could be left with.
+fn every_outcome(grants: [Grant], cents: [Expense]) -> List<List<Amount>> {
+  cent = cents.first() else return [grants.map(each_grant => each_grant.total)]
+  var outcomes = every_outcome(grants, cents[1..])
+  for at, payer in grants {
+    cap = payer.caps.get(cent.category) else continue
+    if cent.date < payer.start or cent.date > payer.end or cap == 0 or payer.total == 0 { continue }
+    var after = copy grants
+    after[at].total -= 0.01
+    after[at].caps[cent.category] = cap - 0.01
+    outcomes.append(every_outcome(after, cents[1..]))
+  }
+
+  outcomes
+}
+
+test "returns the least that any plan does, and breaks ties toward the grant that ends first" {
+  var rng = random.new(1)
+  for _ in 0..2_000 {
+    grants = random_grants(edit rng, 3, 3, 4).sorted_by(one => (one.end, one.name[..]))
+    expenses = random_expenses(edit rng, 6, 3, 2)
+    cents = expenses.flat_map(cost => List.filled(cost.amount.units, cost))
+    best = every_outcome(grants, cents).min_by(left => (left.sum(), left))
+    expect best == planner.plan(grants, expenses).returned
+  }
+}
+
+fn named_shares(grants: [Grant], expenses: [Expense]) -> List<(Text, Text, Amount)> {
+  shares = planner.plan(grants, expenses).shares
+  shares.map(share => (expenses[share.expense].id, grants[share.grant].name, share.amount)).sorted()
+}
+
+// These books are too large to try every plan, but the planner panics unless it finds the best.
+test "the order of the grants and expenses has no effect on the plan" (seed: u64) {
+  var rng = random.new(seed)
+  var grants = random_grants(edit rng, 15, 30, 40_000)
+  var expenses = random_expenses(edit rng, 60, 30, 8_000)
+  shares = named_shares(grants, expenses)
+  rng.shuffle(edit grants)
+  rng.shuffle(edit expenses)
+  expect named_shares(grants, expenses) == shares
+}

@@ -1,30 +1,72 @@
 // Plans which grant pays for what.
 pub module
 
+import unicode
 import ./audit { Plan }
-import ./funding { Expense, Grant, Share }
+import ./funding { Amount, Expense, Grant, Share }
 import ./limits
 import ./search
 
-// Returns a plan that sends back as little money as any can. The search isn't trusted: its answer
-// is checked on every call, and a wrong one would panic.
-pub fn plan(grants: [Grant], expenses: [Expense]) -> Plan {
+// Sums are kept as cents in an Int, which holds a little more than this.
+pub const max_sum: Amount = 90_000_000_000_000_000
+
+pub type Refusal = repeated_grant(name: Text) | repeated_expense(id: Text) | too_much_money
+
+pub Refusal is Shown {
+  fn text(self) -> Text {
+    match self {
+      :repeated_grant(name) => "the grant \"{name}\" is listed twice"
+      :repeated_expense(id) => "the expense \"{id}\" is listed twice"
+      :too_much_money =>
+        "the grants or the expenses add up to more than {max_sum.text().with_commas()}"
+    }
+  }
+}
+
+// Returns a plan that sends back as little money as any can. Names and ids have to differ by more
+// than case or the spaces around them, since a row that was pasted twice would be funded twice.
+//
+// The search isn't trusted. Its answer is checked on every call, and a wrong one would panic.
+pub fn plan(grants: [Grant], expenses: [Expense]) -> Plan fails Refusal {
   // No cost is funded twice, and each grant keeps to its categories, dates, caps and total.
-  claim funding.is_allowed(grants, expenses, result.shares)
+  claim if succeeds { funding.is_allowed(grants, expenses, result.shares) }
 
   // What's uncovered and what's returned are exactly what the shares leave.
-  claim audit.adds_up(grants, expenses, result)
+  claim if succeeds { audit.adds_up(grants, expenses, result) }
 
   // No other way to share out the costs within those rules returns less.
-  claim every other: List<Share> {
-    if funding.is_allowed(grants, expenses, other) {
-      result.returned.sum(amount => amount.units) <= funding.unspent(grants, other)
+  claim if succeeds {
+    every other: List<Share> {
+      if funding.is_allowed(grants, expenses, other) {
+        cents_in(result.returned) <= funding.unspent(grants, other)
+      }
     }
   }
 
   // No money appears or vanishes: what the grants spend is what the expenses receive.
-  claim grants.sum(grant => grant.total.units) - result.returned.sum(amount => amount.units)
-    == expenses.sum(expense => expense.amount.units) - result.uncovered.sum(amount => amount.units)
+  claim if succeeds {
+    grants.sum(grant => grant.total.units) - cents_in(result.returned)
+      == expenses.sum(expense => expense.amount.units) - cents_in(result.uncovered)
+  }
+
+  // Nothing is counted twice by being listed twice, and only that or too much money is refused.
+  claim succeeds
+    == (are_distinct(grants.map(grant => grant.name))
+      and are_distinct(expenses.map(expense => expense.id))
+      and grants.sum(grant => grant.total.units) <= max_sum.units
+      and expenses.sum(expense => expense.amount.units) <= max_sum.units)
+
+  if first_repeat(grants.map(grant => grant.name)) is some(name) {
+    fail Refusal.repeated_grant(name)
+  }
+
+  if first_repeat(expenses.map(expense => expense.id)) is some(id) {
+    fail Refusal.repeated_expense(id)
+  }
+
+  granted = grants.sum(grant => i128(grant.total.units))
+  incurred = expenses.sum(expense => i128(expense.amount.units))
+  if max(granted, incurred) > max_sum.units { fail Refusal.too_much_money }
 
   proposal = search.propose(grants, expenses)
   checked = audit.check(grants, expenses, proposal.shares) else panic("the search broke a rule")
@@ -37,3 +79,31 @@ pub fn plan(grants: [Grant], expenses: [Expense]) -> Plan {
   proof audit.uncovered_is_unpaid(grants, expenses, checked)
   checked
 }
+
+fn first_repeat(names: [Text]) -> Text? {
+  claim (result is none) == are_distinct(names)
+
+  var seen = Set<Text>()
+  for at, name in names {
+    invariant every earlier in 0..at { seen.has(unicode.name_key(names[earlier])) }
+    invariant every key in seen {
+      any earlier in 0..at { unicode.name_key(names[earlier]) == key }
+    }
+
+    invariant are_distinct(names[..at])
+
+    if not seen.add(unicode.name_key(name)) { return name }
+  }
+
+  none
+}
+
+spec fn are_distinct(names: [Text]) -> Bool {
+  every later in 0..names.size {
+    every earlier in 0..later {
+      unicode.name_key(names[earlier]) != unicode.name_key(names[later])
+    }
+  }
+}
+
+spec fn cents_in(amounts: [Amount]) -> Int { amounts.sum(amount => amount.units) }

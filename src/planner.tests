@@ -50,3 +50,25 @@ test "there may be no grants, no expenses, or no money" {
   expect plan([grant("Arts", 10, (1, 1), [])], []).returned == [10]
   expect plan([grant("Arts", 10, (1, 1), [("rent", 5)])], [expense("a", 1, "rent", 0)]).shares == []
 }
+
+test "an expense or a grant that's listed twice is refused, whatever its case" {
+  twice = [
+    expense("INV-1", 1, "rent", 6),
+    expense("x", 1, "rent", 6),
+    expense(" inv-1", 2, "food", 7),
+  ]
+  expect plan([], twice) fails :repeated_expense(" inv-1")
+  expect plan(
+    [grant("Arts", 1, (1, 2), []), grant("Arts", 1, (1, 2), [])],
+    [],
+  ) fails :repeated_grant("Arts")
+}
+
+test "the largest sums are planned exactly, and a cent more is refused" {
+  largest_cap = funding.Money.units(Int.max_value())
+  large = grant("Large", max_sum, (1, 9), [("rent", largest_cap), ("food", largest_cap)])
+  costs = [expense("a", 1, "rent", max_sum - 0.01), expense("b", 1, "food", 0.01)]
+  expect plan([large], costs).returned == [0]
+  expect plan([large], costs + [expense("c", 1, "rent", 0.01)]) fails :too_much_money
+  expect plan([large, grant("Cent", 0.01, (1, 9), [])], costs) fails :too_much_money
+}

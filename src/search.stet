@@ -16,7 +16,7 @@ type Line { grant: Size, category: Text, node: Size }
 type Payer { grant: Size, edge: Size }
 type Pool { node: Size, expenses: List<Size>, payers: List<Payer> }  // The oldest expense is first.
 
-// The expenses' sum has to be less than the largest Money.
+// The expenses' sum has to be less than the largest Int, which stands for "no limit" on an edge.
 pub fn propose(grants: [Grant], expenses: [Expense]) -> Proposal {
   var network = flow.Network.new()
   grant_nodes = grants.map(_ => network.add_node())

@@ -1,0 +1,128 @@
+// Reads grants and expenses from CSV, as a spreadsheet saves it.
+pub module
+
+import csv
+import time
+import unicode
+import ./funding { Amount, Expense, Grant, Money }
+
+pub data SheetError { line: Int, message: Text }
+
+pub SheetError is Shown {
+  fn text(self) -> Text { "line {@line}: {@message}" }
+}
+
+// Reads the columns grant, total, start, end, category and cap. A grant has a row for each of its
+// categories. After its first row, its total and dates are either the same or blank.
+pub fn read_grants(text: Str) -> List<Grant> fails SheetError {
+  var grants = Map<Text, Grant>()
+  each_row(text, ["grant", "total", "start", "end", "category", "cap"], row => {
+    key = unicode.name_key(row.required("grant"))
+    if grants.get(key) is some(grant) {
+      row.check_same_terms(grant)
+    } else {
+      grants[key] = row.new_grant()
+    }
+
+    edit grant = grants.get(key) else panic("the grant was just found or added")
+    category = row.category()
+    if grant.caps.has(category) {
+      fail row.error("\"{grant.name}\" already has a cap on {category}")
+    }
+
+    grant.caps[category] = row.amount("cap")
+  })
+
+  grants.values()
+}
+
+// Reads the columns id, date, category and amount.
+pub fn read_expenses(text: Str) -> List<Expense> fails SheetError {
+  var expenses = List<Expense>()
+  each_row(text, ["id", "date", "category", "amount"], row => {
+    expenses.push(Expense {
+      id: row.required("id"),
+      date: row.date("date"),
+      category: row.category(),
+      amount: row.amount("amount"),
+    })
+  })
+
+  expenses
+}
+
+type Row { reader: read csv.Reader }
+
+// Columns may be in any order and any case. Other columns and blank rows are passed over.
+fn each_row(text: Str, columns: [Str], visit: fn(Row) fails SheetError) fails SheetError {
+  {
+    var reader = csv.named_reader(text, ',')
+    reader.rename_columns(name => unicode.name_key(name))
+    for column in columns {
+      if not reader.names.has(column) {
+        fail SheetError { line: reader.line, message: "there's no column named {column}" }
+      }
+    }
+
+    while reader.next() {
+      if not reader.row.all(cell => cell.is_blank()) { visit(Row { reader }) }
+    }
+  } catch csv.ParseError(e) {
+    fail SheetError { line: e.line, message: "{e.kind.message()}" }
+  }
+}
+
+fn Row.new_grant(self) -> Grant {
+  (start, end) = (@date("start"), @date("end"))
+  if end < start { fail @error("the grant ends before it starts") }
+  Grant { name: @required("grant"), total: @amount("total"), start, end, caps: Map() }
+}
+
+fn Row.check_same_terms(self, grant: Grant) {
+  differs = (@has("total") and @amount("total") != grant.total)
+    or (@has("start") and @date("start") != grant.start)
+    or (@has("end") and @date("end") != grant.end)
+  if differs {
+    fail @error("an earlier row gives \"{grant.name}\" another total or other dates")
+  }
+}
+
+// "Travel" in one file has to match "travel " in the other.
+fn Row.category(self) -> Text { unicode.name_key(@required("category")) }
+
+fn Row.date(self, column: Str) -> time.Date {
+  text = @required(column)
+  time.Date.parse(text) else fail @error("{column} \"{text}\" isn't a date such as 2027-03-31")
+}
+
+fn Row.amount(self, column: Str) -> Amount {
+  text = @required(column)
+  if text.starts_with("-") or text.starts_with("(") { fail @error("{column} can't be negative") }
+  parse_amount(text) else fail @error("{column} \"{text}\" isn't an amount such as 1250.00")
+}
+
+fn Row.required(self, column: Str) -> Text {
+  if not @has(column) { fail @error("{column} is blank") }
+  @cell(column)
+}
+
+fn Row.has(self, column: Str) -> Bool { not @cell(column).is_empty() }
+
+fn Row.cell(self, column: Str) -> Str {
+  unicode.trim(@reader.get(column) else panic("the header was checked for this column"))
+}
+
+fn Row.error(self, message: Str) -> SheetError { SheetError { line: @reader.line, message } }
+
+// Reads 1250, 1250.5 or $1,250.50. Money.read alone would accept too much: 1.200 may mean twelve
+// hundred, and 1.2E+11 is a number that a spreadsheet has rounded.
+fn parse_amount(text: Str) -> Amount? {
+  number = text.trim_prefix("$")
+  (whole, fraction) = number.cut('.')
+  if not number.bytes.all(byte => byte is '0'..='9' | ',' | '.') { return none }
+  if fraction is some(places) and (places.size > 2 or places.has(',')) { return none }
+
+  digits = whole.replace(",", "")
+  if whole.has(',') and (try digits.to_int()).with_commas() != whole { return none }
+  Amount.of(try Money.read(number.replace(",", "")))
+}

@@ -72,3 +72,15 @@ test "the largest sums are planned exactly, and a cent more is refused" {
   expect plan([large], costs + [expense("c", 1, "rent", 0.01)]) fails :too_much_money
   expect plan([large, grant("Cent", 0.01, (1, 9), [])], costs) fails :too_much_money
 }
+
+// Each grant takes the older of its two costs at first. The last grant can only pay for the very
+// first cost, so every other grant has to move along by one.
+test "a chain of a thousand grants moves to make room for one more" {
+  expenses = List.filled_by(1_001, at => expense("E{at}", at, "c{at}", 1))
+  chain = List.filled_by(1_000, at => {
+    grant("G{at}", 1, (at, at + 1), [("c{at}", 1), ("c{at + 1}", 1)])
+  })
+
+  expect plan(chain, expenses).uncovered.last() == 1
+  expect plan(chain + [grant("Last", 1, (0, 9_999), [("c0", 1)])], expenses).returned.sum() == 0
+}

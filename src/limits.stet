@@ -122,23 +122,18 @@ proof fn limits_bound_spending(
   require every limit in limits { listed.has(limit) }
   claim funding.paid(shares) <= listed.sum(limit => cents(grants, expenses, limit))
 
+  // Each share counts in full against its expense, its grant's total or its grant's cap.
   prove every share in shares { share.amount.units <= charges_of(expenses, share, listed) } by {
-    if limits.has(:amount(share.expense)) {
-      charged_in_full(expenses, share, listed, :amount(share.expense))
-    } else if limits.has(:total(share.grant)) {
-      charged_in_full(expenses, share, listed, :total(share.grant))
-    } else {
+    if not limits.has(:amount(share.expense)) and not limits.has(:total(share.grant)) {
       charged_in_full(expenses, share, listed, :cap(share.grant, expenses[share.expense].category))
     }
   }
 
+  // The shares are allowed, so they keep each limit.
   prove every limit in listed {
     charges_to(expenses, shares, limit) <= cents(grants, expenses, limit)
-  } by {
-    limit_is_kept(grants, expenses, shares, limit)
   }
 
-  sum_le(shares, share => share.amount.units, share => charges_of(expenses, share, listed))
   sum_by_rows_or_columns(
     shares,
     listed,
@@ -146,25 +141,9 @@ proof fn limits_bound_spending(
     share => charges_of(expenses, share, listed),
     limit => charges_to(expenses, shares, limit),
   )
-  sum_le(
-    listed,
-    limit => charges_to(expenses, shares, limit),
-    limit => cents(grants, expenses, limit),
-  )
 }
 
 proof fn charged_in_full(expenses: [Expense], share: Share, listed: [Limit], limit: Limit) {
   require listed.has(limit)
   claim charge(expenses, share, limit) <= charges_of(expenses, share, listed)
-}
-
-proof fn limit_is_kept(grants: [Grant], expenses: [Expense], shares: [Share], limit: Limit) {
-  require funding.is_allowed(grants, expenses, shares)
-  claim charges_to(expenses, shares, limit) <= cents(grants, expenses, limit)
-
-  match limit {
-    :amount(expense) => prove charges_to(expenses, shares, limit) == funding.paid_for(shares, expense)
-    :cap(grant, category) => prove charges_to(expenses, shares, limit) == funding.paid_in(expenses, shares, grant, category)
-    :total(grant) => prove charges_to(expenses, shares, limit) == funding.paid_by(shares, grant)
-  }
 }

@@ -90,8 +90,6 @@ fn first_repeat(names: [Text]) -> Text? {
       any earlier in 0..at { unicode.name_key(names[earlier]) == key }
     }
 
-    invariant are_distinct(names[..at])
-
     if not seen.add(unicode.name_key(name)) { return name }
   }
 

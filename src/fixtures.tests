@@ -1,6 +1,6 @@
 // Short ways for tests to make grants and expenses.
 import time
-import ./funding { Amount, Expense, Grant, Share }
+import ../funding { Amount, Expense, Grant, Share }
 
 // Day 1 is 1 January 2027.
 pub fn day(number: Int) -> time.Date {

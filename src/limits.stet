@@ -3,7 +3,7 @@
 // If every share that the rules allow counts against one of a set of limits, then no plan can spend
 // more than those limits add up to. A plan that spends exactly that much is the best there is.
 import time
-import ./funding { Expense, Grant, Share }
+import ../funding { Expense, Grant, Share }
 
 pub type Limit = amount(expense: Size) | cap(grant: Size, category: Text) | total(grant: Size)
 

@@ -2,9 +2,9 @@
 import cli
 import io
 import system
-import ./planner
-import ./report
-import ./sheets
+import ../allocate
+import ../report
+import ../sheets
 
 // Plans which grant pays for each expense, so that the least money goes back unspent.
 data Options {
@@ -24,7 +24,7 @@ fn read_sheet<T: Owned>(file: cli.File, parse: fn(Str) -> T fails sheets.SheetEr
 fn plan_files(options: Options) -> Text {
   grants = read_sheet(options.grants, sheets.read_grants)
   expenses = read_sheet(options.expenses, sheets.read_expenses)
-  plan = planner.plan(grants, expenses) catch e { fail Failure.invalid("{e}") }
+  plan = allocate.plan(grants, expenses) catch e { fail Failure.invalid("{e}") }
   report.render(grants, expenses, plan)
 }
 

@@ -1,8 +1,8 @@
 // Compares the planner with trying every plan, on books that hold just a few cents.
 import random
 import ./fixtures { expense, grant }
-import ./funding { Amount, Expense, Grant, Money }
-import ./planner
+import ../funding { Amount, Expense, Grant, Money }
+import ../allocate
 
 const categories: List<Text> = ["rent", "food", "fuel"]
 
@@ -49,12 +49,12 @@ test "returns the least that any plan does, and breaks ties toward the grant tha
     expenses = random_expenses(edit rng, 6, 3, 2)
     cents = expenses.flat_map(cost => List.filled(cost.amount.units, cost))
     best = every_outcome(grants, cents).min_by(left => (left.sum(), left))
-    expect best == planner.plan(grants, expenses).returned
+    expect best == allocate.plan(grants, expenses).returned
   }
 }
 
 fn named_shares(grants: [Grant], expenses: [Expense]) -> List<(Text, Text, Amount)> {
-  shares = planner.plan(grants, expenses).shares
+  shares = allocate.plan(grants, expenses).shares
   shares.map(share => (expenses[share.expense].id, grants[share.grant].name, share.amount)).sorted()
 }
 

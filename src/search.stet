@@ -6,7 +6,7 @@
 // grants may pay, so the network's size hardly depends on the number of expenses.
 import time
 import ./flow
-import ./funding { Amount, Expense, Grant, Money, Share }
+import ../funding { Amount, Expense, Grant, Money, Share }
 import ./limits { Limit }
 
 // The shares, and the limits that stop any plan from spending more. Neither has been checked.

@@ -1,4 +1,4 @@
-import ./fixtures { expense, grant, share }
+import ./src/fixtures { expense, grant, share }
 
 test "a cost moves off a flexible grant to make room for one that nothing else covers" {
   grants = [

@@ -4,8 +4,8 @@ pub module
 import unicode
 import ./audit { Plan }
 import ./funding { Amount, Expense, Grant, Share }
-import ./limits
-import ./search
+import ./src/limits
+import ./src/search
 
 // Sums are kept as cents in an Int, which holds a little more than this.
 pub const max_sum: Amount = 90_000_000_000_000_000

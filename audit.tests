@@ -1,4 +1,4 @@
-import ./fixtures { expense, grant, share }
+import ./src/fixtures { expense, grant, share }
 
 fn check_sample(shares: [Share]) -> Plan? {
   grants = [

@@ -1,4 +1,4 @@
-import ./fixtures { expense, grant }
+import ./src/fixtures { expense, grant }
 
 const grant_header: Str = "grant,total,start,end,category,cap\n"
 const arts_row: Str = "Arts,100,2027-01-01,2027-01-31,Rent,60\n"

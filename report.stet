@@ -5,7 +5,7 @@ import unicode
 import ./audit { Plan }
 import ./funding { Expense, Grant, Money }
 
-// The plan has to be the one that `planner.plan` gave for these grants and expenses.
+// The plan has to be the one that `allocate.plan` gave for these grants and expenses.
 pub fn render(grants: [Grant], expenses: [Expense], plan: Plan) -> Text {
   require plan.returned.size == grants.size, plan.uncovered.size == expenses.size
 

@@ -13,3 +13,19 @@
 4. No plan that keeps rules 1 to 3 returns less money than ours.
 5. What's shown as uncovered, or as going back, is exactly what the shares leave.
 6. An expense or a grant that's listed twice is refused, and never counted twice.
+
+## Other rules
+- Expense ids and grant names count as the same if they differ only in case or surrounding spaces.
+  Two expenses with different ids are two costs, however alike they are.
+- In the files, categories and column names are matched in that way too, and categories are shown in
+  lower case. A caller of `allocate.plan` has to spell each category the same way throughout.
+- A category needs a cap. For one with no cap of its own, give the grant's total. Caps may add up to
+  more or less than the total.
+- A grant is refused if it ends before it starts, lists a category twice, or has rows that disagree
+  on its total or dates.
+- An amount is never rounded. One with more than two decimal places, a decimal comma or an exponent
+  is refused. Zero is allowed. All amounts are taken to be in one currency.
+- Dates are written as 2027-03-31, and no other form is guessed at.
+- The first mistake in a file stops the command, with no plan printed.
+- Among costs of one category that the same grants may pay, the oldest is covered first, and then the
+  first by id. The number of split expenses isn't guaranteed to be the fewest.

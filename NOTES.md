@@ -12,7 +12,8 @@
 3. A grant stays within each of its caps, and within its total.
 4. No plan that keeps rules 1 to 3 returns less money than ours.
 5. What's shown as uncovered, or as going back, is exactly what the shares leave.
-6. An expense or a grant that's listed twice is refused, and never counted twice.
+6. An expense or a grant that's listed twice is refused, and never counted twice. That holds for
+   shares that a caller chose, too.
 
 ## Other rules
 - Expense ids and grant names count as the same if they differ only in case or surrounding spaces.

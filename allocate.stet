@@ -1,7 +1,6 @@
 // Plans which grant pays for what.
 pub module
 
-import unicode
 import ./audit { Plan }
 import ./funding { Amount, Expense, Grant, Share }
 import ./src/limits
@@ -31,6 +30,9 @@ pub fn plan(grants: [Grant], expenses: [Expense]) -> Plan fails Refusal {
   // No cost is funded twice, and each grant keeps to its categories, dates, caps and total.
   claim if succeeds { funding.is_allowed(grants, expenses, result.shares) }
 
+  // Nor is one funded twice under its id, on whichever rows that appears.
+  claim if succeeds { funding.pays_no_id_twice(expenses, result.shares) }
+
   // What's uncovered and what's returned are exactly what the shares leave.
   claim if succeeds { audit.adds_up(grants, expenses, result) }
 
@@ -51,16 +53,15 @@ pub fn plan(grants: [Grant], expenses: [Expense]) -> Plan fails Refusal {
 
   // Nothing is counted twice by being listed twice, and only that or too much money is refused.
   claim succeeds
-    == (are_distinct(grants.map(grant => grant.name))
-      and are_distinct(expenses.map(expense => expense.id))
+    == (funding.lists_nothing_twice(grants, expenses)
       and grants.sum(grant => grant.total.units) <= max_sum.units
       and expenses.sum(expense => expense.amount.units) <= max_sum.units)
 
-  if first_repeat(grants.map(grant => grant.name)) is some(name) {
+  if audit.first_repeat(grants.map(grant => grant.name)) is some(name) {
     fail Refusal.repeated_grant(name)
   }
 
-  if first_repeat(expenses.map(expense => expense.id)) is some(id) {
+  if audit.first_repeat(expenses.map(expense => expense.id)) is some(id) {
     fail Refusal.repeated_expense(id)
   }
 
@@ -69,7 +70,8 @@ pub fn plan(grants: [Grant], expenses: [Expense]) -> Plan fails Refusal {
   if max(granted, incurred) > max_sum.units { fail Refusal.too_much_money }
 
   proposal = search.propose(grants, expenses)
-  checked = audit.check(grants, expenses, proposal.shares) else panic("the search broke a rule")
+  checked =
+    audit.check_shares(grants, expenses, proposal.shares) else panic("the search broke a rule")
   spent = checked.shares.sum(share => share.amount.units)
   if limits.ceiling(grants, expenses, proposal.bottleneck) != spent {
     panic("the search didn't show that its plan is the best")
@@ -78,30 +80,6 @@ pub fn plan(grants: [Grant], expenses: [Expense]) -> Plan fails Refusal {
   proof audit.returned_is_unspent(grants, expenses, checked)
   proof audit.uncovered_is_unpaid(grants, expenses, checked)
   checked
-}
-
-fn first_repeat(names: [Text]) -> Text? {
-  claim (result is none) == are_distinct(names)
-
-  var seen = Set<Text>()
-  for at, name in names {
-    invariant every earlier in 0..at { seen.has(unicode.name_key(names[earlier])) }
-    invariant every key in seen {
-      any earlier in 0..at { unicode.name_key(names[earlier]) == key }
-    }
-
-    if not seen.add(unicode.name_key(name)) { return name }
-  }
-
-  none
-}
-
-spec fn are_distinct(names: [Text]) -> Bool {
-  every later in 0..names.size {
-    every earlier in 0..later {
-      unicode.name_key(names[earlier]) != unicode.name_key(names[later])
-    }
-  }
 }
 
 spec fn cents_in(amounts: [Amount]) -> Int { amounts.sum(amount => amount.units) }

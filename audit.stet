@@ -1,6 +1,7 @@
 // Checks shares against the rules, whoever chose them, and works out what they leave.
 pub module
 
+import unicode
 import ./funding { Amount, Expense, Grant, Share }
 
 pub data Plan {
@@ -27,11 +28,45 @@ pub spec fn is_returned(grants: [Grant], shares: [Share], returned: [Amount]) ->
   }
 }
 
-// Returns the plan that these shares make, or none if they break a rule.
+// Returns the plan that these shares make, or none if they break a rule or if a grant or an expense
+// is listed twice.
 pub fn check(grants: [Grant], expenses: [Expense], take shares: List<Share>) -> Plan? {
   claim if result is some(plan) {
     plan.shares == old shares
+      and funding.lists_nothing_twice(grants, expenses)
       and funding.is_allowed(grants, expenses, plan.shares)
+      and funding.pays_no_id_twice(expenses, plan.shares)
+      and adds_up(grants, expenses, plan)
+  }
+
+  if first_repeat(grants.map(grant => grant.name)) is not none { return none }
+  if first_repeat(expenses.map(expense => expense.id)) is not none { return none }
+  check_shares(grants, expenses, shares)
+}
+
+internal fn first_repeat(names: [Text]) -> Text? {
+  claim (result is none) == funding.are_distinct(names)
+
+  var seen = Set<Text>()
+  for at, name in names {
+    invariant every earlier in 0..at { seen.has(unicode.name_key(names[earlier])) }
+    invariant every key in seen {
+      any earlier in 0..at { unicode.name_key(names[earlier]) == key }
+    }
+
+    if not seen.add(unicode.name_key(name)) { return name }
+  }
+
+  none
+}
+
+// The rest of `check`, for a caller that has already looked for repeats.
+internal fn check_shares(grants: [Grant], expenses: [Expense], take shares: List<Share>) -> Plan? {
+  proved require funding.lists_nothing_twice(grants, expenses)
+  claim if result is some(plan) {
+    plan.shares == old shares
+      and funding.is_allowed(grants, expenses, plan.shares)
+      and funding.pays_no_id_twice(expenses, plan.shares)
       and adds_up(grants, expenses, plan)
   }
 
@@ -54,7 +89,16 @@ pub fn check(grants: [Grant], expenses: [Expense], take shares: List<Share>) -> 
     returned[share.grant] = try Amount.of(returned[share.grant] - share.amount)
   }
 
+  proof rows_are_ids(expenses, shares)
   Plan { shares, uncovered, returned }
+}
+
+// When no id is repeated, what's paid under an id is what's paid for its one row.
+proof fn rows_are_ids(expenses: [Expense], shares: [Share]) {
+  require funding.are_distinct(expenses.map(expense => expense.id))
+  claim every at, expense in expenses {
+    funding.paid_for_id(expenses, shares, expense.id) == funding.paid_for(shares, at)
+  }
 }
 
 // Whether `room` has what the shares leave under each cap of each grant.

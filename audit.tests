@@ -38,3 +38,21 @@ test "a share of an expense or a grant that doesn't exist is refused" {
   expect check_sample([share(5, 0, 1)]) is none
   expect check_sample([share(0, 2, 1)]) is none
 }
+
+test "an expense that's listed twice is refused, and not paid twice" {
+  grants = [grant("Arts", 900, (1, 30), [("rent", 900)])]
+  shares = [share(0, 0, 100), share(1, 0, 100)]
+  first = expense("E-1", 5, "rent", 100)
+  expect check(grants, [first, expense(each("E-1", " e-1 "), 5, "rent", 100)], shares) is none
+  expect check(grants, [first, expense("E-2", 5, "rent", 100)], shares)
+    == Plan { shares, uncovered: [0, 0], returned: [700] }
+}
+
+test "a grant that's listed twice is refused, and not spent twice" {
+  expenses = [expense("office", 5, "rent", 200)]
+  shares = [share(0, 0, 100), share(0, 1, 100)]
+  first = grant("Arts", 100, (1, 30), [("rent", 100)])
+  expect check([first, Grant { ..first, name: each("Arts", "ARTS ") }], expenses, shares) is none
+  expect check([first, Grant { ..first, name: "Bank" }], expenses, shares)
+    == Plan { shares, uncovered: [0], returned: [0, 0] }
+}

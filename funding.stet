@@ -2,6 +2,7 @@
 pub module
 
 import time
+import unicode
 
 pub type Money = Decimal(2)
 pub type Amount = Money where it >= 0
@@ -27,7 +28,22 @@ pub fn Grant.may_pay(self, expense: Expense) -> Bool {
 
 // ## The rules, as claims use them. Sums are in cents.
 
-// Whether these shares keep every rule.
+// Whether each grant and each expense has just one row. The other rules go by position, so they
+// would count a row that was pasted twice as two.
+pub spec fn lists_nothing_twice(grants: [Grant], expenses: [Expense]) -> Bool {
+  are_distinct(grants.map(grant => grant.name))
+    and are_distinct(expenses.map(expense => expense.id))
+}
+
+pub spec fn are_distinct(names: [Text]) -> Bool {
+  every later in 0..names.size {
+    every earlier in 0..later {
+      unicode.name_key(names[earlier]) != unicode.name_key(names[later])
+    }
+  }
+}
+
+// Whether these shares keep every rule about who may pay, and how much.
 pub spec fn is_allowed(grants: [Grant], expenses: [Expense], shares: [Share]) -> Bool {
   pays_only_eligible_costs(grants, expenses, shares)
     and funds_nothing_twice(expenses, shares)
@@ -55,6 +71,13 @@ pub spec fn funds_nothing_twice(expenses: [Expense], shares: [Share]) -> Bool {
   every at, expense in expenses { paid_for(shares, at) <= expense.amount.units }
 }
 
+// The same, as a funder would check it: by the id on the invoice, and not by its row.
+pub spec fn pays_no_id_twice(expenses: [Expense], shares: [Share]) -> Bool {
+  every expense in expenses {
+    paid_for_id(expenses, shares, expense.id) <= expense.amount.units
+  }
+}
+
 pub spec fn is_within_caps(grants: [Grant], expenses: [Expense], shares: [Share]) -> Bool {
   every at, grant in grants {
     every category, cap in grant.caps { paid_in(expenses, shares, at, category) <= cap.units }
@@ -75,6 +98,15 @@ pub spec fn paid(shares: [Share]) -> Int { shares.sum(share => share.amount.unit
 // What all the grants pay for one expense.
 pub spec fn paid_for(shares: [Share], expense: Int) -> Int {
   shares.sum(share => if share.expense == expense { share.amount.units } else { 0 })
+}
+
+// What all the grants pay for all the rows that have this id.
+pub spec fn paid_for_id(expenses: [Expense], shares: [Share], id: Text) -> Int {
+  shares.sum(share => if has_id(expenses, share, id) { share.amount.units } else { 0 })
+}
+
+pub spec fn has_id(expenses: [Expense], share: Share, id: Text) -> Bool {
+  share.expense < expenses.size and expenses[share.expense].id == id
 }
 
 // What one grant pays in all.

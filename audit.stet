@@ -31,10 +31,13 @@ pub spec fn is_returned(grants: [Grant], shares: [Share], returned: [Amount]) ->
 // Returns the plan that these shares make, or none if they break a rule or if a grant or an expense
 // is listed twice.
 pub fn check(grants: [Grant], expenses: [Expense], take shares: List<Share>) -> Plan? {
+  // It accepts all that the rules allow, and nothing else.
+  claim (result is not none)
+    == (funding.lists_nothing_twice(grants, expenses)
+      and funding.is_allowed(grants, expenses, old shares))
+
   claim if result is some(plan) {
     plan.shares == old shares
-      and funding.lists_nothing_twice(grants, expenses)
-      and funding.is_allowed(grants, expenses, plan.shares)
       and funding.pays_no_id_twice(expenses, plan.shares)
       and adds_up(grants, expenses, plan)
   }
@@ -63,9 +66,10 @@ internal fn first_repeat(names: [Text]) -> Text? {
 // The rest of `check`, for a caller that has already looked for repeats.
 internal fn check_shares(grants: [Grant], expenses: [Expense], take shares: List<Share>) -> Plan? {
   proved require funding.lists_nothing_twice(grants, expenses)
+  claim never panics
+  claim (result is not none) == funding.is_allowed(grants, expenses, old shares)
   claim if result is some(plan) {
     plan.shares == old shares
-      and funding.is_allowed(grants, expenses, plan.shares)
       and funding.pays_no_id_twice(expenses, plan.shares)
       and adds_up(grants, expenses, plan)
   }

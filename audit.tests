@@ -56,3 +56,12 @@ test "a grant that's listed twice is refused, and not spent twice" {
   expect check([first, Grant { ..first, name: "Bank" }], expenses, shares)
     == Plan { shares, uncovered: [0], returned: [0, 0] }
 }
+
+test "shares needn't be the best, in order, or one for each expense and grant" {
+  expect check_sample([])
+    == Plan { shares: [], uncovered: [50, 50, 80, 5, 5], returned: [100, 500] }
+
+  shares = [share(4, 1, 2), share(0, 0, 0), share(4, 1, 3), share(2, 0, 0.01)]
+  expect check_sample(shares)
+    == Plan { shares, uncovered: [50, 50, 79.99, 5, 0], returned: [99.99, 495] }
+}

@@ -14,6 +14,7 @@
 5. What's shown as uncovered, or as going back, is exactly what the shares leave.
 6. An expense or a grant that's listed twice is refused, and never counted twice. That holds for
    shares that a caller chose, too.
+7. The reason that's shown for an uncovered cost is true, even in a plan that isn't the best.
 
 ## Other rules
 - Expense ids and grant names count as the same if they differ only in case or surrounding spaces.
@@ -28,5 +29,6 @@
   is refused. Zero is allowed. All amounts are taken to be in one currency.
 - Dates are written as 2027-03-31, and no other form is guessed at.
 - The first mistake in a file stops the command, with no plan printed.
+- `report.render` panics on a plan that `audit.check` wouldn't give for those grants and expenses.
 - Among costs of one category that the same grants may pay, the oldest is covered first, and then the
   first by id. The number of split expenses isn't guaranteed to be the fewest.

@@ -10,6 +10,13 @@ pub data Plan {
   returned: List<Amount>,   // For each grant, what goes back to its funder.
 }
 
+// All that some shares leave.
+internal data Balances {
+  uncovered: List<Amount>,
+  returned: List<Amount>,
+  room: List<Map<Text, Amount>>,  // For each grant, what's left under each of its caps.
+}
+
 // Whether `uncovered` and `returned` are exactly what the plan's shares leave.
 pub spec fn adds_up(grants: [Grant], expenses: [Expense], plan: Plan) -> Bool {
   is_uncovered(expenses, plan.shares, plan.uncovered)
@@ -42,9 +49,17 @@ pub fn check(grants: [Grant], expenses: [Expense], take shares: List<Share>) -> 
       and adds_up(grants, expenses, plan)
   }
 
-  if first_repeat(grants.map(grant => grant.name)) is not none { return none }
-  if first_repeat(expenses.map(expense => expense.id)) is not none { return none }
-  check_shares(grants, expenses, shares)
+  if has_repeats(grants, expenses) { return none }
+
+  left = try balances(grants, expenses, shares)
+  Plan { shares, uncovered: left.uncovered, returned: left.returned }
+}
+
+internal fn has_repeats(grants: [Grant], expenses: [Expense]) -> Bool {
+  claim result == not funding.lists_nothing_twice(grants, expenses)
+
+  first_repeat(grants.map(grant => grant.name)) is not none
+    or first_repeat(expenses.map(expense => expense.id)) is not none
 }
 
 internal fn first_repeat(names: [Text]) -> Text? {
@@ -63,15 +78,13 @@ internal fn first_repeat(names: [Text]) -> Text? {
   none
 }
 
-// The rest of `check`, for a caller that has already looked for repeats.
-internal fn check_shares(grants: [Grant], expenses: [Expense], take shares: List<Share>) -> Plan? {
+// Returns what these shares leave, or none if they break a rule. The caller looks for repeats.
+internal fn balances(grants: [Grant], expenses: [Expense], shares: [Share]) -> Balances? {
   proved require funding.lists_nothing_twice(grants, expenses)
   claim never panics
-  claim (result is not none) == funding.is_allowed(grants, expenses, old shares)
-  claim if result is some(plan) {
-    plan.shares == old shares
-      and funding.pays_no_id_twice(expenses, plan.shares)
-      and adds_up(grants, expenses, plan)
+  claim (result is not none) == funding.is_allowed(grants, expenses, shares)
+  claim if result is some(left) {
+    is_left(grants, expenses, shares, left) and funding.pays_no_id_twice(expenses, shares)
   }
 
   var uncovered: List<Amount> = expenses.map(expense => expense.amount)
@@ -94,7 +107,7 @@ internal fn check_shares(grants: [Grant], expenses: [Expense], take shares: List
   }
 
   proof rows_are_ids(expenses, shares)
-  Plan { shares, uncovered, returned }
+  Balances { uncovered, returned, room }
 }
 
 // When no id is repeated, what's paid under an id is what's paid for its one row.
@@ -103,6 +116,17 @@ proof fn rows_are_ids(expenses: [Expense], shares: [Share]) {
   claim every at, expense in expenses {
     funding.paid_for_id(expenses, shares, expense.id) == funding.paid_for(shares, at)
   }
+}
+
+internal spec fn is_left(
+  grants: [Grant],
+  expenses: [Expense],
+  shares: [Share],
+  left: Balances,
+) -> Bool {
+  is_uncovered(expenses, shares, left.uncovered)
+    and is_returned(grants, shares, left.returned)
+    and is_room(grants, expenses, shares, left.room)
 }
 
 // Whether `room` has what the shares leave under each cap of each grant.

@@ -88,6 +88,20 @@ pub spec fn is_within_totals(grants: [Grant], shares: [Share]) -> Bool {
   every at, grant in grants { paid_by(shares, at) <= grant.total.units }
 }
 
+// Whether a grant that may pay for this expense has money left, and room under its cap.
+pub spec fn has_room_for(
+  grants: [Grant],
+  expenses: [Expense],
+  shares: [Share],
+  expense: Expense,
+) -> Bool {
+  any at, grant in grants {
+    is_eligible(grant, expense)
+      and paid_by(shares, at) < grant.total.units
+      and paid_in(expenses, shares, at, expense.category) < grant.caps[expense.category].units
+  }
+}
+
 // What goes back to all the funders.
 pub spec fn unspent(grants: [Grant], shares: [Share]) -> Int {
   grants.sum(grant => grant.total.units) - paid(shares)

@@ -2,18 +2,35 @@
 pub module
 
 import unicode
-import ./audit { Plan }
+import ./audit { Balances, Plan }
 import ./funding { Expense, Grant, Money }
+import ./src/reasons { Reason }
 
-// The plan has to be the one that `allocate.plan` gave for these grants and expenses.
+// The plan may be any that `allocate.plan` or `audit.check` gives for these grants and expenses.
+// Anyone can build or change a Plan, so it's audited again, and any other one panics.
 pub fn render(grants: [Grant], expenses: [Expense], plan: Plan) -> Text {
-  require plan.returned.size == grants.size, plan.uncovered.size == expenses.size
-
+  left = audited_balances(grants, expenses, plan) else panic("the plan doesn't pass the audit")
+  why = reasons.explain(grants, expenses, plan.shares, left)
   [
     "PLAN\n{shares_table(grants, expenses, plan)}",
-    "UNCOVERED COSTS\n{uncovered_table(grants, expenses, plan)}",
+    "UNCOVERED COSTS\n{uncovered_table(expenses, plan, why)}",
     "RETURNED TO FUNDERS\n{returns_table(grants, plan)}",
   ].join("\n")
+}
+
+fn audited_balances(grants: [Grant], expenses: [Expense], plan: Plan) -> Balances? {
+  claim (result is not none)
+    == (funding.lists_nothing_twice(grants, expenses)
+      and funding.is_allowed(grants, expenses, plan.shares)
+      and audit.adds_up(grants, expenses, plan))
+
+  claim if result is some(left) { audit.is_left(grants, expenses, plan.shares, left) }
+
+  if audit.has_repeats(grants, expenses) { return none }
+
+  left = try audit.balances(grants, expenses, plan.shares)
+  if left.uncovered != plan.uncovered or left.returned != plan.returned { return none }
+  left
 }
 
 fn shares_table(grants: [Grant], expenses: [Expense], plan: Plan) -> Text {
@@ -28,28 +45,17 @@ fn shares_table(grants: [Grant], expenses: [Expense], plan: Plan) -> Text {
   unicode.format_table(rows, [:left, :left, :left, :right, :left, :right])
 }
 
-fn uncovered_table(grants: [Grant], expenses: [Expense], plan: Plan) -> Text {
+fn uncovered_table(expenses: [Expense], plan: Plan, why: [Reason?]) -> Text {
   if plan.uncovered.all(amount => amount == 0) { return "None.\n" }
 
   var rows: List<List<Text>> = [["Expense", "Date", "Category", "Cost", "Uncovered", "Why"]]
   for at, expense in expenses {
-    if plan.uncovered[at] == 0 { continue }
-    rows.push(describe(expense) + [money(plan.uncovered[at]), why_uncovered(grants, expense)])
+    reason = why[at] else continue
+    rows.push(describe(expense) + [money(plan.uncovered[at]), reason.words])
   }
 
   rows.push(["Total", "", "", "", money(plan.uncovered.sum())])
   unicode.format_table(rows, [:left, :left, :left, :right, :right, :left])
-}
-
-// If a grant that may pay still had room, the plan wouldn't be the best.
-fn why_uncovered(grants: [Grant], expense: Expense) -> Text {
-  if not grants.any(grant => grant.caps.has(expense.category)) {
-    "no grant has this category"
-  } else if not grants.any(grant => grant.may_pay(expense)) {
-    "outside its grants' dates"
-  } else {
-    "its grants are at their caps or totals"
-  }
 }
 
 fn returns_table(grants: [Grant], plan: Plan) -> Text {

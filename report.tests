@@ -1,0 +1,60 @@
+import sim
+import tasks
+import ./src/fixtures { expense, grant, share }
+import ./funding { Share }
+
+fn audited(grants: [Grant], expenses: [Expense], shares: [Share]) -> Plan {
+  audit.check(grants, expenses, shares) else panic("these shares are allowed")
+}
+
+test "a cost that a grant could still pay isn't blamed on caps or totals" {
+  grants = [grant("Arts", 900, (1, 30), [("rent", 500)])]
+  expenses = [expense("E-1", 1, "rent", 650.25)]
+  expect render(grants, expenses, audited(grants, expenses, [share(0, 0, 10)])) == """
+    PLAN
+    Expense  Date        Category    Cost  Paid by  Share
+    E-1      2027-01-01  rent      650.25  Arts     10.00
+    Total                                           10.00
+
+    UNCOVERED COSTS
+    Expense  Date        Category    Cost  Uncovered  Why
+    E-1      2027-01-01  rent      650.25     640.25  a grant that may pay still has room
+    Total                                     640.25
+
+    RETURNED TO FUNDERS
+    Grant  Ends        Granted  Spent  Returned
+    Arts   2027-01-30   900.00  10.00    890.00
+    Total               900.00  10.00    890.00
+
+    """
+}
+
+test "a grant has room until the last cent of its cap or its total" {
+  capped = grant("Arts", 900, (1, 30), [("rent", 500)])
+  small = grant("Arts", 500, (1, 30), [("rent", 900)])
+  grants = [each(capped, small), grant("Later", 9, (2, 30), [("rent", 9)])]
+  expenses = [expense("E-1", 1, "rent", 650.25)]
+  expect render(grants, expenses, audited(grants, expenses, [share(0, 0, 499.99)]))
+    .contains("150.26  a grant that may pay still has room\n")
+  expect render(grants, expenses, audited(grants, expenses, [share(0, 0, 500)]))
+    .contains("150.25  its grants are at their caps or totals\n")
+}
+
+fn is_shown(grants: [Grant], expenses: [Expense], plan: Plan) -> Bool {
+  _ = tasks.isolated(() => render(grants, expenses, plan)) catch _ { return false }
+  true
+}
+
+test "a plan that was changed, or is for other books, isn't shown" {
+  grants = [grant("Arts", 900, (1, 30), [("rent", 500)])]
+  expenses = [expense("E-1", 1, "rent", 100), expense("E-2", 1, "rent", 100)]
+  plan = audited(grants, expenses, [share(0, 0, 100), share(1, 0, 100)])
+  expect is_shown(grants, expenses, plan)
+
+  sim.allow_panics(5)
+  expect not is_shown(grants, expenses, Plan { ..plan, returned: [0] })
+  expect not is_shown(grants, expenses, Plan { ..plan, uncovered: [0, 0.01] })
+  expect not is_shown(grants, expenses, Plan { ..plan, shares: [share(0, 0, 200)] })
+  expect not is_shown(grants, [expenses[0], expenses[0]], plan)
+  expect not is_shown([grant("Arts", 900, (2, 30), [("rent", 500)])], expenses, plan)
+}

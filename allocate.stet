@@ -45,6 +45,15 @@ pub fn plan(grants: [Grant], expenses: [Expense]) -> Plan fails Refusal {
     }
   }
 
+  // No cost is left uncovered while a grant that may pay for it still has room.
+  claim if succeeds {
+    every at, expense in expenses {
+      if result.uncovered[at] > 0 {
+        not funding.has_room_for(grants, expenses, result.shares, expense)
+      }
+    }
+  }
+
   // No money appears or vanishes: what the grants spend is what the expenses receive.
   claim if succeeds {
     grants.sum(grant => grant.total.units) - cents_in(result.returned)
@@ -77,9 +86,50 @@ pub fn plan(grants: [Grant], expenses: [Expense]) -> Plan fails Refusal {
     panic("the search didn't show that its plan is the best")
   }
 
+  prove every other: List<Share> {
+    if funding.is_allowed(grants, expenses, other) {
+      funding.paid(funding.Rival { shares: other }.shares) <= spent
+    }
+  }
+
   proof audit.returned_is_unspent(grants, expenses, checked)
   proof audit.uncovered_is_unpaid(grants, expenses, checked)
+  proof best_leaves_no_room(grants, expenses, checked.shares)
   checked
+}
+
+// If there were room, the same shares and one more cent would be a better plan.
+proof fn best_leaves_no_room(grants: [Grant], expenses: [Expense], shares: [Share]) {
+  require funding.is_allowed(grants, expenses, shares)
+  require grants.size <= 1 << 56, expenses.size <= 1 << 56
+  require funding.is_ceiling(grants, expenses, funding.paid(shares))
+
+  claim every at, expense in expenses {
+    if funding.paid_for(shares, at) < expense.amount.units {
+      not funding.has_room_for(grants, expenses, shares, expense)
+    }
+  }
+
+  prove every at, expense in expenses {
+    every payer, _ in grants {
+      funding.paid_for(shares, at) >= expense.amount.units
+        or not funding.has_room(grants, expenses, shares, payer, expense)
+    }
+  } by {
+    one_more_cent(grants, expenses, shares, Share { expense: at, grant: payer, amount: 0.01 })
+  }
+}
+
+proof fn one_more_cent(grants: [Grant], expenses: [Expense], shares: [Share], cent: Share) {
+  require funding.is_allowed(grants, expenses, shares)
+  require funding.is_ceiling(grants, expenses, funding.paid(shares))
+  require cent.amount == 0.01, cent.expense < expenses.size
+  claim funding.paid_for(shares, cent.expense) >= expenses[cent.expense].amount.units
+    or not funding.has_room(grants, expenses, shares, cent.grant, expenses[cent.expense])
+
+  better = funding.Rival { shares: shares + [cent] }
+  prove funding.paid(better.shares) == funding.paid(shares) + 1
+  prove not funding.is_allowed(grants, expenses, better.shares)
 }
 
 spec fn cents_in(amounts: [Amount]) -> Int { amounts.sum(amount => amount.units) }

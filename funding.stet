@@ -95,12 +95,31 @@ pub spec fn has_room_for(
   shares: [Share],
   expense: Expense,
 ) -> Bool {
-  any at, grant in grants {
-    is_eligible(grant, expense)
-      and paid_by(shares, at) < grant.total.units
-      and paid_in(expenses, shares, at, expense.category) < grant.caps[expense.category].units
+  any at in 0..grants.size { has_room(grants, expenses, shares, at, expense) }
+}
+
+pub spec fn has_room(
+  grants: [Grant],
+  expenses: [Expense],
+  shares: [Share],
+  at: Int,
+  expense: Expense,
+) -> Bool {
+  grant = grants.get(at) else return false
+  is_eligible(grant, expense)
+    and paid_by(shares, at) < grant.total.units
+    and paid_in(expenses, shares, at, expense.category) < grant.caps[expense.category].units
+}
+
+// Whether no shares that keep the rules pay more than this many cents.
+pub spec fn is_ceiling(grants: [Grant], expenses: [Expense], most: Int) -> Bool {
+  every rival: Rival {
+    if is_allowed(grants, expenses, rival.shares) { paid(rival.shares) <= most }
   }
 }
+
+// Any shares at all. A list in a spec has no limit on its size, so a proof can always add one more.
+pub spec data Rival { shares: List<Share> }
 
 // What goes back to all the funders.
 pub spec fn unspent(grants: [Grant], shares: [Share]) -> Int {

@@ -10,20 +10,16 @@ pub type Limit = amount(expense: Size) | cap(grant: Size, category: Text) | tota
 // Returns a number of cents that no plan can spend more than, or none if a grant could pay for an
 // expense without counting against any of these limits.
 pub fn ceiling(grants: [Grant], expenses: [Expense], limits: Set<Limit>) -> Int? {
-  claim if result is some(most) {
-    every shares: List<Share> {
-      if funding.is_allowed(grants, expenses, shares) { funding.paid(shares) <= most }
-    }
-  }
+  claim if result is some(most) { funding.is_ceiling(grants, expenses, most) }
 
   if not blocks_every_share(grants, expenses, limits) { return none }
 
   listed = limits.keys()
   most = listed.sum(limit => cents(grants, expenses, limit))
-  prove every shares: List<Share> {
-    if funding.is_allowed(grants, expenses, shares) { funding.paid(shares) <= most }
+  prove every rival: funding.Rival {
+    if funding.is_allowed(grants, expenses, rival.shares) { funding.paid(rival.shares) <= most }
   } by {
-    limits_bound_spending(grants, expenses, limits, listed, shares)
+    limits_bound_spending(grants, expenses, limits, listed, rival.shares)
   }
 
   most

@@ -3,7 +3,7 @@ pub module
 
 import unicode
 import ./audit { Balances, Plan }
-import ./funding { Expense, Grant, Money }
+import ./funding { Amount, Expense, Grant }
 import ./src/reasons { Reason }
 
 // The plan may be any that `allocate.plan` or `audit.check` gives for these grants and expenses.
@@ -41,7 +41,7 @@ fn shares_table(grants: [Grant], expenses: [Expense], plan: Plan) -> Text {
     rows.push(describe(expenses[share.expense]) + [grants[share.grant].name, money(share.amount)])
   }
 
-  rows.push(["Total", "", "", "", "", money(plan.shares.sum(share => share.amount))])
+  rows.push(["Total", "", "", "", "", cents_text(total(plan.shares.map(share => share.amount)))])
   unicode.format_table(rows, [:left, :left, :left, :right, :left, :right])
 }
 
@@ -54,26 +54,40 @@ fn uncovered_table(expenses: [Expense], plan: Plan, why: [Reason?]) -> Text {
     rows.push(describe(expense) + [money(plan.uncovered[at]), reason.words])
   }
 
-  rows.push(["Total", "", "", "", money(plan.uncovered.sum())])
+  rows.push(["Total", "", "", "", cents_text(total(plan.uncovered))])
   unicode.format_table(rows, [:left, :left, :left, :right, :right, :left])
 }
 
 fn returns_table(grants: [Grant], plan: Plan) -> Text {
   var rows: List<List<Text>> = [["Grant", "Ends", "Granted", "Spent", "Returned"]]
   for at, grant in grants {
-    rows.push(returns_row(grant.name, "{grant.end}", grant.total, plan.returned[at]))
+    rows.push(returns_row(grant.name, "{grant.end}", grant.total.units, plan.returned[at].units))
   }
 
-  rows.push(returns_row("Total", "", grants.sum(grant => grant.total), plan.returned.sum()))
+  rows.push(returns_row("Total", "", total(grants.map(grant => grant.total)), total(plan.returned)))
   unicode.format_table(rows, [:left, :left, :right, :right, :right])
 }
 
-fn returns_row(name: Str, ends: Str, granted: Money, returned: Money) -> List<Text> {
-  [name, ends, money(granted), money(granted - returned), money(returned)]
+fn returns_row(name: Str, ends: Str, granted: i128, returned: i128) -> List<Text> {
+  [name, ends, cents_text(granted), cents_text(granted - returned), cents_text(returned)]
 }
 
 fn describe(expense: Expense) -> List<Text> {
   [expense.id, "{expense.date}", expense.category, money(expense.amount)]
 }
 
-fn money(amount: Money) -> Text { amount.text().with_commas() }
+// In cents, since the amounts of an audited plan may add up to more than an Amount can hold.
+fn total(amounts: [Amount]) -> i128 {
+  claim never panics
+  claim result == amounts.sum(amount => amount.units)
+
+  amounts.sum(amount => i128(amount.units))
+}
+
+fn money(amount: Amount) -> Text { amount.text().with_commas() }
+
+fn cents_text(cents: i128) -> Text {
+  require cents >= 0
+
+  "{cents / 100}.{Int(cents % 100).zero_pad(2)}".with_commas()
+}

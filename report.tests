@@ -1,7 +1,7 @@
 import sim
 import tasks
 import ./src/fixtures { expense, grant, share }
-import ./funding { Share }
+import ./funding { Money, Share }
 
 fn audited(grants: [Grant], expenses: [Expense], shares: [Share]) -> Plan {
   audit.check(grants, expenses, shares) else panic("these shares are allowed")
@@ -57,4 +57,19 @@ test "a plan that was changed, or is for other books, isn't shown" {
   expect not is_shown(grants, expenses, Plan { ..plan, shares: [share(0, 0, 200)] })
   expect not is_shown(grants, [expenses[0], expenses[0]], plan)
   expect not is_shown([grant("Arts", 900, (2, 30), [("rent", 500)])], expenses, plan)
+}
+
+// The planner refuses books this large, but the audit has no need to.
+test "totals are exact even when they're more than an amount can hold" {
+  most = Money.units(Int.max_value())
+  grants = ["A", "B", "C"].map(name => grant(name, most, (1, 9), [("rent", most)]))
+  expenses = ["a", "b", "c", "d"].map(id => expense(id, 1, "rent", most))
+  text = render(grants, expenses, audited(grants, expenses, [share(0, 0, most), share(1, 1, most)]))
+  twice = "184,467,440,737,095,516.14"
+  expect text.lines().filter(line => line.starts_with("Total")).map(line => line.words().list())
+    == [
+      ["Total", twice],
+      ["Total", twice],
+      ["Total", "276,701,161,105,643,274.21", twice, "92,233,720,368,547,758.07"],
+    ]
 }

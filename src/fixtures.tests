@@ -1,6 +1,7 @@
 // Short ways for tests to make grants and expenses.
+import random
 import time
-import ../funding { Amount, Expense, Grant, Share }
+import ../funding { Amount, Expense, Grant, Money, Share }
 
 // Day 1 is 1 January 2027.
 pub fn day(number: Int) -> time.Date {
@@ -17,4 +18,30 @@ pub fn expense(id: Str, on_day: Int, category: Str, amount: Amount) -> Expense {
 
 pub fn share(expense_at: Size, grant_at: Size, amount: Amount) -> Share {
   Share { expense: expense_at, grant: grant_at, amount }
+}
+
+const categories: List<Text> = ["rent", "food", "fuel"]
+
+pub fn cents_up_to(edit rng: random.Rng, most: Int) -> Amount { Money.units(rng.below(most + 1)) }
+
+pub fn random_grants(edit rng: random.Rng, count: Size, days: Int, most_cents: Int) -> List<Grant> {
+  List.filled_by(count, number => {
+    (one, other) = (rng.below(days), rng.below(days))
+    covered = categories.filter(_ => rng.below(4) > 0)
+    caps = covered.map(category => (category, cents_up_to(edit rng, most_cents)))
+    total = cents_up_to(edit rng, most_cents)
+    grant("grant {number}", total, (min(one, other), max(one, other)), caps)
+  })
+}
+
+pub fn random_expenses(
+  edit rng: random.Rng,
+  count: Size,
+  days: Int,
+  most_cents: Int,
+) -> List<Expense> {
+  List.filled_by(count, number => {
+    category = categories[rng.below(categories.size)]
+    expense("cost {number}", rng.below(days), category, cents_up_to(edit rng, most_cents))
+  })
 }

@@ -1,29 +1,8 @@
 // Compares the planner with trying every plan, on books that hold just a few cents.
 import random
-import ./fixtures { expense, grant }
-import ../funding { Amount, Expense, Grant, Money }
+import ./fixtures { random_expenses, random_grants }
+import ../funding { Amount, Expense, Grant }
 import ../allocate
-
-const categories: List<Text> = ["rent", "food", "fuel"]
-
-fn cents_up_to(edit rng: random.Rng, most: Int) -> Amount { Money.units(rng.below(most + 1)) }
-
-fn random_grants(edit rng: random.Rng, count: Size, days: Int, most_cents: Int) -> List<Grant> {
-  List.filled_by(count, number => {
-    (one, other) = (rng.below(days), rng.below(days))
-    covered = categories.filter(_ => rng.below(4) > 0)
-    caps = covered.map(category => (category, cents_up_to(edit rng, most_cents)))
-    total = cents_up_to(edit rng, most_cents)
-    grant("grant {number}", total, (min(one, other), max(one, other)), caps)
-  })
-}
-
-fn random_expenses(edit rng: random.Rng, count: Size, days: Int, most_cents: Int) -> List<Expense> {
-  List.filled_by(count, number => {
-    category = categories[rng.below(categories.size)]
-    expense("cost {number}", rng.below(days), category, cents_up_to(edit rng, most_cents))
-  })
-}
 
 // Gives each cent of cost to each grant that can take it, or to none. Returns every list of what
 // the grants could be left with.

@@ -44,6 +44,41 @@ test "of costs that the same grants may pay, the oldest is covered first" {
   expect plan([grant("Arts", 10, (1, 30), [("rent", 10)])], expenses).uncovered == [6, 0, 2]
 }
 
+test "of costs on the same day, the first by id is covered first, character by character" {
+  expenses = ["e-1", "E-9", "E-10"].map(id => expense(id, 5, "rent", 6))
+  expect plan([grant("Arts", 10, (1, 30), [("rent", 10)])], expenses).uncovered == [6, 2, 0]
+}
+
+test "the oldest is covered first, when the same grant may pay before and after another's dates" {
+  grants = [grant("Year", 8, (1, 30), [("rent", 8)]), grant("Week", 6, (10, 16), [("rent", 6)])]
+  expenses = [
+    expense("after", 20, "rent", 6),
+    expense("during", 12, "rent", 6),
+    expense("before", 5, "rent", 6),
+  ]
+
+  expect plan(grants, expenses).uncovered == [4, 0, 0]
+}
+
+// Flexible pays for the lunch at first. Then Food takes that over, and Flexible moves to the rent.
+test "the oldest is covered first, when money is moved to make room" {
+  grants = [
+    grant("Flexible", 8, (1, 30), [("food", 8), ("rent", 8)]),
+    grant("Food", 8, (1, 60), [("food", 8)]),
+    grant("Week", 0, (10, 16), [("rent", 6)]),
+  ]
+
+  expenses = [
+    expense("b", 20, "rent", 3),
+    expense("a", 20, "rent", 3),
+    expense("z", 5, "rent", 6),
+    expense("lunch", 1, "food", 8),
+  ]
+
+  expect plan(grants[..1], expenses).uncovered == [3, 3, 6, 0]
+  expect plan(grants, expenses).uncovered == [3, 1, 0, 0]
+}
+
 test "there may be no grants, no expenses, or no money" {
   expect plan([], []) == Plan { shares: [], uncovered: [], returned: [] }
   expect plan([], [expense("a", 1, "rent", 6)]).uncovered == [6]

@@ -1,6 +1,6 @@
 // Compares the planner with trying every plan, on books that hold just a few cents.
 import random
-import ./fixtures { random_expenses, random_grants }
+import ./fixtures { day, random_expenses, random_grants }
 import ../funding { Amount, Expense, Grant }
 import ../allocate
 
@@ -46,4 +46,34 @@ test "the order of the grants and expenses has no effect on the plan" (seed: u64
   rng.shuffle(edit grants)
   rng.shuffle(edit expenses)
   expect named_shares(grants, expenses) == shares
+}
+
+fn payers(grants: [Grant], cost: Expense) -> List<Bool> {
+  grants.map(one => one.caps.has(cost.category) and one.start <= cost.date <= one.end)
+}
+
+// Short grants come and go within long ones, so the same payers turn up again on later days.
+test "no cost gets a cent while an older one with the same category and payers is short" (
+  seed: u64,
+) {
+  var rng = random.new(seed)
+  for _ in 0..10 {
+    var grants = random_grants(edit rng, 2 + rng.below(6), 12, 40)
+    for edit one in grants {
+      if rng.below(2) == 0 { (one.start, one.end) = (day(0), day(12 + rng.below(3))) }
+    }
+
+    var expenses = random_expenses(edit rng, 40, 12, 8)
+    rng.shuffle(edit expenses)
+    uncovered = allocate.plan(grants, expenses).uncovered
+
+    var passed_over = Set<(Text, List<Bool>)>()
+    for at in List
+        .filled_by(40, at => at)
+        .sorted_by(at => (expenses[at].date, expenses[at].id[..])) {
+      queue = (expenses[at].category, payers(grants, expenses[at]))
+      if passed_over.has(queue) { expect uncovered[at] == expenses[at].amount }
+      if uncovered[at] > 0 { passed_over.add(queue) }
+    }
+  }
 }

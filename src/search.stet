@@ -32,6 +32,8 @@ pub fn propose(grants: [Grant], expenses: [Expense]) -> Proposal {
       lines.push(Line { grant, category, node })
     }
 
+    // The runs before and after a short grant can have the same payers. The older one is covered
+    // first because its edges are added first, and no flow is ever taken back from the sink.
     for run in runs_with_same_payers(grants, expenses, lines, members) {
       eligible = lines.filter(line => grants[line.grant].may_pay(expenses[run[0]]))
       pools.push(add_pool(edit network, expenses, run, eligible))

@@ -28,6 +28,7 @@
 - An amount is never rounded. One with more than two decimal places, a decimal comma or an exponent
   is refused. Zero is allowed. All amounts are taken to be in one currency.
 - Dates are written as 2027-03-31, and no other form is guessed at.
+- A file with two columns of the same name is refused, even if they'd be ignored.
 - The first mistake in a file stops the command, with no plan printed.
 - `report.render` panics on a plan that `audit.check` wouldn't give for those grants and expenses.
 - Among costs of one category that the same grants may pay, the oldest is covered first, and then the

@@ -1,4 +1,5 @@
-import ./src/fixtures { expense, grant }
+import random
+import ./src/fixtures { expense, grant, random_expenses, random_grants }
 
 const grant_header: Str = "grant,total,start,end,category,cap\n"
 const arts_row: Str = "Arts,100,2027-01-01,2027-01-31,Rent,60\n"
@@ -58,6 +59,91 @@ test "a bad expense is refused, with its line" {
   }
 
   expect read_expenses("") fails SheetError { line: 1, message: "there's no column named id" }
+}
+
+test "a date in any other form isn't guessed at" {
+  date = each("01/05/2027", "2027/01/05", "2027-1-5", "27-01-05", "20270105", "2027-01-05T00:00")
+  expect expenses_error("a,{date},rent,1")
+    == "line 2: date \"{date}\" isn't a date such as 2027-03-31"
+}
+
+test "a refund is refused, however it's written" {
+  expect expenses_error("a,2027-02-01,rent,{each("-$5.00", "(5.00)")}")
+    == "line 2: amount can't be negative"
+  expect expenses_error("a,2027-02-01,rent,5.00-")
+    == `line 2: amount "5.00-" isn't an amount such as 1250.00`
+}
+
+test "a grant that's pasted twice is refused, and its caps aren't added up" {
+  expect grants_error("{arts_row}Bank,5,2027-01-02,2027-01-02,rent,9\n{arts_row}")
+    == `line 4: "Arts" already has a cap on rent`
+}
+
+test "a repeated column is refused, and neither copy is chosen" {
+  expect read_expenses("id,date,category,amount,Amount\na,2027-02-01,rent,1,2\n") fails SheetError {
+    line: 1,
+    message: "two columns have the same name",
+  }
+}
+
+// Writes the columns in any order, with some blank rows.
+fn csv_text(edit rng: random.Rng, header: Str, rows: [List<Text>]) -> Text {
+  names = header.trim().split(',').list()
+  var order = List.filled_by(names.size, at => at)
+  rng.shuffle(edit order)
+  var text = "{order.map(at => names[at]).join(",")}\n"
+  for row in rows {
+    if rng.below(4) == 0 { text.add("{",".repeat(names.size - 1)}\n") }
+    text.add("{order.map(at => row[at]).join(",")}\n")
+  }
+
+  text
+}
+
+fn amount_cell(edit rng: random.Rng, amount: Amount) -> Text {
+  match rng.below(3) {
+    0 => amount.text()
+    1 => " {amount.text().without_trailing_zeros()} "
+    else => "\"${amount.text().with_commas()}\""
+  }
+}
+
+test "any expenses read back, with none lost, merged or changed" (seed: u64) {
+  var rng = random.new(seed)
+  var expenses = random_expenses(edit rng, rng.below(20), 800, 500_000)
+
+  // A repeated row has to reach the planner, which refuses it.
+  if expenses.last() is some(last) { expenses.push(last) }
+
+  var rows = List<List<Text>>()
+  for cost in expenses {
+    amount = amount_cell(edit rng, cost.amount)
+    rows.push([cost.id, "{cost.date}", cost.category.upper_ascii(), amount])
+  }
+
+  expect read_expenses(csv_text(edit rng, expense_header, rows)) == expenses
+}
+
+test "any grants read back, however their rows are mixed" (seed: u64) {
+  var rng = random.new(seed)
+  grants = random_grants(edit rng, rng.below(8), 800, 500_000).filter(one => one.caps.size > 0)
+  var lines = grants.flat_map(one => one.caps.keys().map(category => (one, category)))
+  rng.shuffle(edit lines)
+
+  var seen = Set<Text>(), rows = List<List<Text>>()
+  for (one, category) in lines {
+    var row: List<Text> = [one.name, amount_cell(edit rng, one.total), "{one.start}", "{one.end}"]
+    if not seen.add(one.name) {
+      row[0] = one.name.upper_ascii()
+      for at in 1..4 {
+        if rng.below(2) == 0 { row[at] = "" }
+      }
+    }
+
+    rows.push(row + [category, amount_cell(edit rng, one.caps[category])])
+  }
+
+  expect read_grants(csv_text(edit rng, grant_header, rows)).sorted_by(one => one.name) == grants
 }
 
 test "a comma outside quotes doesn't cut an amount short" {

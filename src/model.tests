@@ -77,3 +77,16 @@ test "no cost gets a cent while an older one with the same category and payers i
     }
   }
 }
+
+// The planner's checks are proved, so all that's left to go wrong is a panic or a hang.
+test "the search passes its checks on books of any shape, and with amounts of any size" (
+  seed: u64,
+) {
+  var rng = random.new(seed)
+  for most_cents in [1, 5, 1_000, 1 << 32, allocate.max_sum.units / 40] {
+    days = 1 + rng.below(20)
+    grants = random_grants(edit rng, rng.below(41), days, most_cents)
+    expenses = random_expenses(edit rng, rng.below(41), days, most_cents)
+    expect allocate.plan(grants, expenses).shares.all(share => share.amount > 0)
+  }
+}

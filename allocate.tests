@@ -97,6 +97,10 @@ test "an expense or a grant that's listed twice is refused, whatever its case" {
     [grant("Arts", 1, (1, 2), []), grant("Arts", 1, (1, 2), [])],
     [],
   ) fails :repeated_grant("Arts")
+  expect plan(
+    [grant("Arts", 1, (1, 2), []), grant("ARTS ", 2, (3, 4), [])],
+    [],
+  ) fails :repeated_grant("ARTS ")
 }
 
 test "the largest sums are planned exactly, and a cent more is refused" {
@@ -106,6 +110,12 @@ test "the largest sums are planned exactly, and a cent more is refused" {
   expect plan([large], costs).returned == [0]
   expect plan([large], costs + [expense("c", 1, "rent", 0.01)]) fails :too_much_money
   expect plan([large, grant("Cent", 0.01, (1, 9), [])], costs) fails :too_much_money
+}
+
+test "each refusal says what's wrong" {
+  expect "{Refusal.repeated_grant("Arts")}" == `the grant "Arts" is listed twice`
+  expect "{Refusal.too_much_money}"
+    == "the grants or the expenses add up to more than 90,000,000,000,000,000.00"
 }
 
 // Each grant takes the older of its two costs at first. The last grant can only pay for the very

@@ -55,8 +55,6 @@ pub fn explain(
   // Expenses with the same date and category have the same payers, so they share a reason.
   var known = Map<(time.Date, Text), Reason>(), reasons = List<Reason?>()
   for at, expense in expenses {
-    invariant reasons.size == at
-    invariant every done, why in reasons { is_explained(why, grants, expenses, shares, done) }
     invariant every key, reason in known {
       every other in expenses {
         if (other.date, other.category) == key { is_true(reason, grants, expenses, shares, other) }

@@ -61,9 +61,10 @@ fn spending_order(grants: [Grant]) -> List<Size> {
 
 // Each category's expenses, oldest first. The order of the input has no effect on this.
 fn by_category(expenses: [Expense]) -> Map<Text, List<Size>> {
-  positions(expenses.size)
-    .sorted_by(at => (expenses[at].date, expenses[at].id[..]))
-    .group_by(at => expenses[at].category)
+  // Sorting the keys themselves is faster than looking them up for each comparison.
+  var keys = List.filled_by(expenses.size, at => (expenses[at].date, expenses[at].id[..], Size(at)))
+  keys.sort()
+  keys.map(key => key.2).group_by(at => expenses[at].category)
 }
 
 fn positions(count: Size) -> List<Size> { List.filled_by(count, at => Size(at)) }

@@ -79,6 +79,15 @@ test "a grant that's pasted twice is refused, and its caps aren't added up" {
     == `line 4: "Arts" already has a cap on rent`
 }
 
+test "a no-break space doesn't make one grant into two, or one category into two" {
+  rows = """
+    Youth Trust,100,2027-01-01,2027-01-31,Rent,100
+    Youth\u{a0}Trust,100,2027-01-01,2027-01-31,Art\u{a0}supplies,100
+    """
+  expect read_grants("{grant_header}{rows}")
+    == [grant("Youth Trust", 100, (1, 31), [("rent", 100), ("art supplies", 100)])]
+}
+
 test "a repeated column is refused, and neither copy is chosen" {
   expect read_expenses("id,date,category,amount,Amount\na,2027-02-01,rent,1,2\n") fails SheetError {
     line: 1,

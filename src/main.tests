@@ -73,3 +73,13 @@ test "a name can't send control characters to the terminal" with scenarios {
     expect refused.stderr.contains("listed twice") and not refused.stderr.contains("\u{1b}")
   })
 }
+
+// Text that's copied from a web page or an e-mail often has a direction mark, which isn't printed.
+test "an invisible character in an id doesn't get an expense paid twice" with scenarios {
+  with_example(() => {
+    write_file("e", "{example_expenses}\u{200e}E-105,2027-03-15,Supplies,412.80,Art materials\n")
+    refused = run_command("g e")
+    expect refused.exit_code == 1 and refused.stdout == ""
+    expect refused.stderr.ends_with("E-105\" is listed twice\n")
+  })
+}

@@ -1,6 +1,7 @@
 // Short ways for tests to make grants and expenses.
 import random
 import time
+import unicode
 import ../funding { Amount, Expense, Grant, Money, Share }
 
 // Day 1 is 1 January 2027.
@@ -44,4 +45,29 @@ pub fn random_expenses(
     category = categories[rng.below(categories.size)]
     expense("cost {number}", rng.below(days), category, cents_up_to(edit rng, most_cents))
   })
+}
+
+const spaces: List<Text> = [" ", "  ", "\t", "\n", "\u{a0}", "\u{202f}", "\u{3000}"]
+const unseen: List<Text> = ["\u{ad}", "\u{200b}", "\u{200e}", "\u{202c}", "\u{2060}", "\u{feff}"]
+
+// One of the choices a quarter of the time, and otherwise nothing.
+fn sometimes(edit rng: random.Rng, choices: [Text]) -> Text {
+  if rng.below(4) == 0 { choices[rng.below(choices.size)] } else { "" }
+}
+
+// The same name as it might be typed or pasted: in another case, with other spaces between and
+// around its words, and with characters that can't be seen.
+pub fn respelled(edit rng: random.Rng, name: Str) -> Text {
+  var text = sometimes(edit rng, unseen) + sometimes(edit rng, spaces)
+  for letter in name.chars {
+    text.add(sometimes(edit rng, unseen))
+    text.add(match (letter, rng.below(3)) {
+      (' ', _) => spaces[rng.below(spaces.size)]
+      ('é', 0) => "e{sometimes(edit rng, unseen)}\u{301}"
+      (_, 1) => unicode.upper("{letter}")
+      else => "{letter}"
+    })
+  }
+
+  text + sometimes(edit rng, spaces) + sometimes(edit rng, unseen)
 }

@@ -1,0 +1,45 @@
+// Names that a person reads as the same are the same, wherever they're compared.
+import random
+import ./fixtures { expense, grant, respelled }
+import ../allocate
+import ../audit
+import ../sheets
+
+// A person can tell each of these from all the others.
+const names: List<Text> = [
+  "e1", "e 1", "e-1", "e10", "e 1 0", "cafe", "café", "café 1", "фонд", "基金",
+]
+
+test "an id or a name is a repeat exactly when it reads the same as another" (seed: u64) {
+  var rng = random.new(seed)
+  for one in names {
+    for other in names {
+      pair = [respelled(edit rng, one), respelled(edit rng, other)]
+      expenses = pair.map(id => expense(id, 1, "rent", 1))
+      grants = pair.map(name => grant(name, 1, (1, 1), []))
+      expect (audit.check([], expenses, []) is none) == (one == other)
+      expect (audit.check(grants, [], []) is none) == (one == other)
+      if one == other {
+        expect allocate.plan([], expenses) fails :repeated_expense(_)
+        expect allocate.plan(grants, []) fails :repeated_grant(_)
+      }
+    }
+  }
+}
+
+fn cell(edit rng: random.Rng, name: Str) -> Text { "\"{respelled(edit rng, name)}\"" }
+
+// Each of the ten grants has 100, and may pay 1 in each of the ten categories.
+test "the files' grants and categories are matched however each row spells them" (seed: u64) {
+  var rng = random.new(seed)
+  var grants = "grant,total,start,end,category,cap\n", expenses = "id,date,category,amount\n"
+  for at, category in names {
+    expenses.add("{at},2027-01-01,{cell(edit rng, category)},15\n")
+    for name in names {
+      grants.add("{cell(edit rng, name)},100,2027-01-01,2027-01-01,{cell(edit rng, category)},1\n")
+    }
+  }
+
+  plan = allocate.plan(sheets.read_grants(grants), sheets.read_expenses(expenses))
+  expect plan.returned == [90; 10] and plan.uncovered == [5; 10]
+}

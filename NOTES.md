@@ -17,8 +17,9 @@
 7. The reason that's shown for an uncovered cost is true, even in a plan that isn't the best.
 
 ## Other rules
-- Expense ids and grant names count as the same if they differ only in case or surrounding spaces.
-  Two expenses with different ids are two costs, however alike they are.
+- Expense ids and grant names count as the same if they differ only in case, in invisible characters,
+  in the spaces around them, or in the kind or number of spaces between their words. Two expenses
+  with different ids are two costs, however alike they are.
 - In the files, categories and column names are matched in that way too, and categories are shown in
   lower case. A caller of `allocate.plan` has to spell each category the same way throughout.
 - A category needs a cap. For one with no cap of its own, give the grant's total. Caps may add up to

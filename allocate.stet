@@ -23,7 +23,7 @@ pub Refusal is Shown {
 }
 
 // Returns a plan that sends back as little money as any can. Names and ids have to differ by more
-// than case or the spaces around them, since a row that was pasted twice would be funded twice.
+// than case, spacing or invisible characters, or a row that was pasted twice would be funded twice.
 //
 // The search isn't trusted. Its answer is checked on every call, and a wrong one would panic.
 pub fn plan(grants: [Grant], expenses: [Expense]) -> Plan fails Refusal {

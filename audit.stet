@@ -1,8 +1,8 @@
 // Checks shares against the rules, whoever chose them, and works out what they leave.
 pub module
 
-import unicode
 import ./funding { Amount, Expense, Grant, Share }
+import ./src/names
 
 pub data Plan {
   shares: List<Share>,
@@ -62,17 +62,17 @@ internal fn has_repeats(grants: [Grant], expenses: [Expense]) -> Bool {
     or first_repeat(expenses.map(expense => expense.id)) is not none
 }
 
-internal fn first_repeat(names: [Text]) -> Text? {
-  claim (result is none) == funding.are_distinct(names)
+internal fn first_repeat(listed: [Text]) -> Text? {
+  claim (result is none) == funding.are_distinct(listed)
 
   var seen = Set<Text>()
-  for at, name in names {
-    invariant every earlier in 0..at { seen.has(unicode.name_key(names[earlier])) }
+  for at, name in listed {
+    invariant every earlier in 0..at { seen.has(names.key(listed[earlier])) }
     invariant every key in seen {
-      any earlier in 0..at { unicode.name_key(names[earlier]) == key }
+      any earlier in 0..at { names.key(listed[earlier]) == key }
     }
 
-    if not seen.add(unicode.name_key(name)) { return name }
+    if not seen.add(names.key(name)) { return name }
   }
 
   none

@@ -2,7 +2,7 @@
 pub module
 
 import time
-import unicode
+import ./src/names
 
 pub type Money = Decimal(2)
 pub type Amount = Money where it >= 0
@@ -35,11 +35,9 @@ pub spec fn lists_nothing_twice(grants: [Grant], expenses: [Expense]) -> Bool {
     and are_distinct(expenses.map(expense => expense.id))
 }
 
-pub spec fn are_distinct(names: [Text]) -> Bool {
-  every later in 0..names.size {
-    every earlier in 0..later {
-      unicode.name_key(names[earlier]) != unicode.name_key(names[later])
-    }
+pub spec fn are_distinct(listed: [Text]) -> Bool {
+  every later in 0..listed.size {
+    every earlier in 0..later { names.key(listed[earlier]) != names.key(listed[later]) }
   }
 }
 

@@ -5,6 +5,7 @@ import csv
 import time
 import unicode
 import ./funding { Amount, Expense, Grant, Money }
+import ./src/names
 
 pub data SheetError { line: Int, message: Text }
 
@@ -17,7 +18,7 @@ pub SheetError is Shown {
 pub fn read_grants(text: Str) -> List<Grant> fails SheetError {
   var grants = Map<Text, Grant>()
   each_row(text, ["grant", "total", "start", "end", "category", "cap"], row => {
-    key = unicode.name_key(row.required("grant"))
+    key = names.key(row.required("grant"))
     if grants.get(key) is some(grant) {
       row.check_same_terms(grant)
     } else {
@@ -57,7 +58,7 @@ type Row { reader: read csv.Reader }
 fn each_row(text: Str, columns: [Str], visit: fn(Row) fails SheetError) fails SheetError {
   {
     var reader = csv.named_reader(text, ',')
-    reader.rename_columns(name => unicode.name_key(name))
+    reader.rename_columns(name => names.key(name))
     for column in columns {
       if not reader.names.has(column) {
         fail SheetError { line: reader.line, message: "there's no column named {column}" }
@@ -88,7 +89,7 @@ fn Row.check_same_terms(self, grant: Grant) {
 }
 
 // "Travel" in one file has to match "travel " in the other.
-fn Row.category(self) -> Text { unicode.name_key(@required("category")) }
+fn Row.category(self) -> Text { names.key(@required("category")) }
 
 fn Row.date(self, column: Str) -> time.Date {
   text = @required(column)

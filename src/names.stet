@@ -1,0 +1,14 @@
+// Says when two ids, grants, categories or columns have the same name.
+import unicode
+
+// Names that a person reads as the same have the same key. Text that's pasted into a spreadsheet
+// often brings no-break spaces and invisible marks with it, so those don't count, and nor does
+// case. The key is in lower case, with one space between words.
+pub fn key(name: Str) -> Text {
+  var visible = ""
+  for character in name.chars {
+    if not unicode.is_default_ignorable(character) { visible.push_char(character) }
+  }
+
+  unicode.name_key(unicode.words(visible).join(" "))
+}

@@ -43,3 +43,11 @@ test "the files' grants and categories are matched however each row spells them"
   plan = allocate.plan(sheets.read_grants(grants), sheets.read_expenses(expenses))
   expect plan.returned == [90; 10] and plan.uncovered == [5; 10]
 }
+
+test "a grant from a file pays for a caller's expense whose category is spelled as in the file" {
+  grants = sheets.read_grants(
+    "grant,total,start,end,category,cap\nArts,900,2027-01-01,2027-12-31,Rent,900\n"
+  )
+
+  expect allocate.plan(grants, [expense("E-1", 1, "Rent", 650)]).returned == [250]
+}

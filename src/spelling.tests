@@ -1,6 +1,6 @@
 // Names that a person reads as the same are the same, wherever they're compared.
 import random
-import ./fixtures { expense, grant, respelled }
+import ./fixtures { expense, grant, respelled, share }
 import ../allocate
 import ../audit
 import ../sheets
@@ -50,4 +50,15 @@ test "a grant from a file pays for a caller's expense whose category is spelled 
   )
 
   expect allocate.plan(grants, [expense("E-1", 1, "Rent", 650)]).returned == [250]
+}
+
+// Each of the ten grants has a category of its own, and so has one expense to pay for.
+test "a caller's categories are matched however each grant and expense spells them" (seed: u64) {
+  var rng = random.new(seed)
+  grants = names.map(name => grant(name, 3, (1, 1), [(respelled(edit rng, name), 2)]))
+  expenses = names.map(name => expense(name, 1, respelled(edit rng, name), 5))
+  shares = List.filled_by(10, at => share(at, at, 2))
+  expected = audit.Plan { shares, uncovered: List.filled(10, 3), returned: List.filled(10, 1) }
+  expect allocate.plan(grants, expenses) == expected
+  expect audit.check(grants, expenses, shares) == expected
 }

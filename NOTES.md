@@ -20,8 +20,7 @@
 - Expense ids and grant names count as the same if they differ only in case, in invisible characters,
   in the spaces around them, or in the kind or number of spaces between their words. Two expenses
   with different ids are two costs, however alike they are.
-- In the files, categories and column names are matched in that way too, and categories are shown in
-  lower case. A caller of `allocate.plan` has to spell each category the same way throughout.
+- Categories and column names are matched in that way too, and categories are shown in lower case.
 - A category needs a cap. For one with no cap of its own, give the grant's total. Caps may add up to
   more or less than the total.
 - A grant is refused if it ends before it starts, lists a category twice, or has rows that disagree

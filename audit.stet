@@ -1,7 +1,7 @@
 // Checks shares against the rules, whoever chose them, and works out what they leave.
 pub module
 
-import ./funding { Amount, Expense, Grant, Share }
+import ./funding { Amount, Category, Expense, Grant, Share }
 import ./src/names
 
 pub data Plan {
@@ -14,7 +14,7 @@ pub data Plan {
 internal data Balances {
   uncovered: List<Amount>,
   returned: List<Amount>,
-  room: List<Map<Text, Amount>>,  // For each grant, what's left under each of its caps.
+  room: List<Map<Category, Amount>>,  // For each grant, what's left under each of its caps.
 }
 
 // Whether `uncovered` and `returned` are exactly what the plan's shares leave.
@@ -134,7 +134,7 @@ spec fn is_room(
   grants: [Grant],
   expenses: [Expense],
   shares: [Share],
-  room: [Map<Text, Amount>],
+  room: [Map<Category, Amount>],
 ) -> Bool {
   room.size == grants.size and every at, grant in grants {
     every category, cap in grant.caps {

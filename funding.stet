@@ -7,15 +7,26 @@ import ./src/names
 pub type Money = Decimal(2)
 pub type Amount = Money where it >= 0
 
+// A kind of cost. It keeps just one spelling of its name, so Category("Rent ") == Category("rent").
+pub type Category { pub readonly name: Text }
+
+pub fn Category.new(name: Str) -> Category { Category { name: names.key(name) } }
+
+pub Category is Equal
+
+pub Category is Shown {
+  fn text(self) -> Text { @name }
+}
+
 pub data Grant {
   name: Text,
   total: Amount,
-  start: time.Date,         // The first day that it pays for.
-  end: time.Date,           // The last day that it pays for.
-  caps: Map<Text, Amount>,  // The only categories that it pays for, and the most for each.
+  start: time.Date,             // The first day that it pays for.
+  end: time.Date,               // The last day that it pays for.
+  caps: Map<Category, Amount>,  // The only categories that it pays for, and the most for each.
 } where start <= end
 
-pub data Expense { id: Text, date: time.Date, category: Text, amount: Amount }
+pub data Expense { id: Text, date: time.Date, category: Category, amount: Amount }
 
 // The part of one expense that one grant pays. Both are named by their positions in their lists.
 pub data Share { expense: Size, grant: Size, amount: Amount }
@@ -146,12 +157,12 @@ pub spec fn paid_by(shares: [Share], grant: Int) -> Int {
 }
 
 // What one grant pays in one category.
-pub spec fn paid_in(expenses: [Expense], shares: [Share], grant: Int, category: Text) -> Int {
+pub spec fn paid_in(expenses: [Expense], shares: [Share], grant: Int, category: Category) -> Int {
   shares.sum(share => {
     if share.grant == grant and is_in(expenses, share, category) { share.amount.units } else { 0 }
   })
 }
 
-pub spec fn is_in(expenses: [Expense], share: Share, category: Text) -> Bool {
+pub spec fn is_in(expenses: [Expense], share: Share, category: Category) -> Bool {
   share.expense < expenses.size and expenses[share.expense].category == category
 }

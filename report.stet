@@ -73,7 +73,7 @@ fn returns_row(name: Str, ends: Str, granted: i128, returned: i128) -> List<Text
 }
 
 fn describe(expense: Expense) -> List<Text> {
-  [expense.id, "{expense.date}", expense.category, money(expense.amount)]
+  [expense.id, "{expense.date}", expense.category.name, money(expense.amount)]
 }
 
 // In cents, since the amounts of an audited plan may add up to more than an Amount can hold.

@@ -4,7 +4,7 @@ pub module
 import csv
 import time
 import unicode
-import ./funding { Amount, Expense, Grant, Money }
+import ./funding { Amount, Category, Expense, Grant, Money }
 import ./src/names
 
 pub data SheetError { line: Int, message: Text }
@@ -88,8 +88,7 @@ fn Row.check_same_terms(self, grant: Grant) {
   }
 }
 
-// "Travel" in one file has to match "travel " in the other.
-fn Row.category(self) -> Text { names.key(@required("category")) }
+fn Row.category(self) -> Category { Category(@required("category")) }
 
 fn Row.date(self, column: Str) -> time.Date {
   text = @required(column)

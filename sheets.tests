@@ -127,7 +127,7 @@ test "any expenses read back, with none lost, merged or changed" (seed: u64) {
   var rows = List<List<Text>>()
   for cost in expenses {
     amount = amount_cell(edit rng, cost.amount)
-    rows.push([cost.id, "{cost.date}", cost.category.upper_ascii(), amount])
+    rows.push([cost.id, "{cost.date}", cost.category.name.upper_ascii(), amount])
   }
 
   expect read_expenses(csv_text(edit rng, expense_header, rows)) == expenses
@@ -149,7 +149,7 @@ test "any grants read back, however their rows are mixed" (seed: u64) {
       }
     }
 
-    rows.push(row + [category, amount_cell(edit rng, one.caps[category])])
+    rows.push(row + [category.name, amount_cell(edit rng, one.caps[category])])
   }
 
   expect read_grants(csv_text(edit rng, grant_header, rows)).sorted_by(one => one.name) == grants

@@ -2,7 +2,7 @@
 import random
 import time
 import unicode
-import ../funding { Amount, Expense, Grant, Money, Share }
+import ../funding { Amount, Category, Expense, Grant, Money, Share }
 
 // Day 1 is 1 January 2027.
 pub fn day(number: Int) -> time.Date {
@@ -10,11 +10,12 @@ pub fn day(number: Int) -> time.Date {
 }
 
 pub fn grant(name: Str, total: Amount, days: (Int, Int), caps: [(Text, Amount)]) -> Grant {
-  Grant { name, total, start: day(days.0), end: day(days.1), caps: Map.of_pairs(caps) }
+  by_category = Map.of(caps, ((category, cap)) => (Category(category), cap))
+  Grant { name, total, start: day(days.0), end: day(days.1), caps: by_category }
 }
 
 pub fn expense(id: Str, on_day: Int, category: Str, amount: Amount) -> Expense {
-  Expense { id, date: day(on_day), category, amount }
+  Expense { id, date: day(on_day), category: Category(category), amount }
 }
 
 pub fn share(expense_at: Size, grant_at: Size, amount: Amount) -> Share {

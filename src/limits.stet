@@ -3,9 +3,9 @@
 // If every share that the rules allow counts against one of a set of limits, then no plan can spend
 // more than those limits add up to. A plan that spends exactly that much is the best there is.
 import time
-import ../funding { Expense, Grant, Share }
+import ../funding { Category, Expense, Grant, Share }
 
-pub type Limit = amount(expense: Size) | cap(grant: Size, category: Text) | total(grant: Size)
+pub type Limit = amount(expense: Size) | cap(grant: Size, category: Category) | total(grant: Size)
 
 // Returns a number of cents that no plan can spend more than, or none if a grant could pay for an
 // expense without counting against any of these limits.
@@ -41,7 +41,7 @@ fn blocks_every_share(grants: [Grant], expenses: [Expense], limits: Set<Limit>) 
   claim if result { is_every_share_blocked(grants, expenses, limits) }
 
   // Expenses with the same date and category have the same payers, so only one needs a look.
-  var checked = Set<(time.Date, Text)>()
+  var checked = Set<(time.Date, Category)>()
   for at, expense in expenses {
     invariant every key in checked { are_payers_blocked(grants, limits, key.0, key.1) }
     invariant is_every_share_blocked(grants, expenses[..at], limits)
@@ -76,7 +76,7 @@ spec fn are_payers_blocked(
   grants: [Grant],
   limits: Set<Limit>,
   date: time.Date,
-  category: Text,
+  category: Category,
 ) -> Bool {
   every at, grant in grants {
     if grant.start <= date <= grant.end and grant.caps.has(category) {

@@ -19,11 +19,11 @@ fn ceiling_of_sample(limits: [Limit]) -> Int? {
 test "limits that every share counts against give a ceiling" {
   expect ceiling_of_sample([:total(0), :total(1)]) == 130_00
   expect ceiling_of_sample([:amount(0), :amount(1), :amount(2)]) == 108_00
-  expect ceiling_of_sample([:cap(0, "rent"), :total(1), :amount(2)]) == 98_00
+  expect ceiling_of_sample([:cap(0, Category("rent")), :total(1), :amount(2)]) == 98_00
 }
 
 test "limits that leave a way to spend give no ceiling" {
   expect ceiling_of_sample([]) is none
   expect ceiling_of_sample([:total(0)]) is none
-  expect ceiling_of_sample([:cap(0, "rent"), :total(1)]) is none
+  expect ceiling_of_sample([:cap(0, Category("rent")), :total(1)]) is none
 }

@@ -1,7 +1,7 @@
 // Compares the planner with trying every plan, on books that hold just a few cents.
 import random
 import ./fixtures { day, random_expenses, random_grants }
-import ../funding { Amount, Expense, Grant }
+import ../funding { Amount, Category, Expense, Grant }
 import ../allocate
 
 // Gives each cent of cost to each grant that can take it, or to none. Returns every list of what
@@ -67,7 +67,7 @@ test "no cost gets a cent while an older one with the same category and payers i
     rng.shuffle(edit expenses)
     uncovered = allocate.plan(grants, expenses).uncovered
 
-    var passed_over = Set<(Text, List<Bool>)>()
+    var passed_over = Set<(Category, List<Bool>)>()
     for at in List
         .filled_by(40, at => at)
         .sorted_by(at => (expenses[at].date, expenses[at].id[..])) {

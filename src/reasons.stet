@@ -1,7 +1,7 @@
 // Says why a cost is uncovered, whether or not the plan is the best.
 import time
 import ../audit { Balances }
-import ../funding { Expense, Grant, Share }
+import ../funding { Category, Expense, Grant, Share }
 
 pub table Reason | words: Str {
   no_category    | "no grant has this category"
@@ -53,7 +53,7 @@ pub fn explain(
   claim every at, reason in result { is_explained(reason, grants, expenses, shares, at) }
 
   // Expenses with the same date and category have the same payers, so they share a reason.
-  var known = Map<(time.Date, Text), Reason>(), reasons = List<Reason?>()
+  var known = Map<(time.Date, Category), Reason>(), reasons = List<Reason?>()
   for at, expense in expenses {
     invariant every key, reason in known {
       every other in expenses {

@@ -6,13 +6,13 @@
 // grants may pay, so the network's size hardly depends on the number of expenses.
 import time
 import ./flow
-import ../funding { Amount, Expense, Grant, Money, Share }
+import ../funding { Amount, Category, Expense, Grant, Money, Share }
 import ./limits { Limit }
 
 // The shares, and the limits that stop any plan from spending more. Neither has been checked.
 pub data Proposal { shares: List<Share>, bottleneck: Set<Limit> }
 
-type Line { grant: Size, category: Text, node: Size }
+type Line { grant: Size, category: Category, node: Size }
 type Payer { grant: Size, edge: Size }
 type Pool { node: Size, expenses: List<Size>, payers: List<Payer> }  // The oldest expense is first.
 
@@ -60,7 +60,7 @@ fn spending_order(grants: [Grant]) -> List<Size> {
 }
 
 // Each category's expenses, oldest first. The order of the input has no effect on this.
-fn by_category(expenses: [Expense]) -> Map<Text, List<Size>> {
+fn by_category(expenses: [Expense]) -> Map<Category, List<Size>> {
   // Sorting the keys themselves is faster than looking them up for each comparison.
   var keys = List.filled_by(expenses.size, at => (expenses[at].date, expenses[at].id[..], Size(at)))
   keys.sort()

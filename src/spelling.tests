@@ -62,3 +62,17 @@ test "a caller's categories are matched however each grant and expense spells th
   expect allocate.plan(grants, expenses) == expected
   expect audit.check(grants, expenses, shares) == expected
 }
+
+fn payer(rows: [Str]) -> Text {
+  grants = sheets.read_grants("grant,total,start,end,category,cap\n{rows.join("\n")}")
+  shares = allocate.plan(grants, [expense("E-1", 1, "rent", 100)]).shares
+  grants[shares[0].grant].name.lower_ascii()
+}
+
+test "a tie goes to the same grant, whichever spelling of its name is on its first row" {
+  rent = "Arts,100,2027-01-01,2027-12-31,rent,100"
+  food = "arts,100,2027-01-01,2027-12-31,food,100"
+  bank = "Bank,100,2027-01-01,2027-12-31,rent,100"
+  expect payer([rent, food, bank]) == "arts"
+  expect payer([food, rent, bank]) == "arts"
+}

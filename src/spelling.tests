@@ -1,8 +1,9 @@
 // Names that a person reads as the same are the same, wherever they're compared.
 import random
-import ./fixtures { expense, grant, respelled, share }
+import ./fixtures { expense, grant, random_expenses, random_grants, respelled, share }
 import ../allocate
 import ../audit
+import ../funding { Amount, Expense, Grant, Money }
 import ../sheets
 
 // A person can tell each of these from all the others.
@@ -75,4 +76,36 @@ test "a tie goes to the same grant, whichever spelling of its name is on its fir
   bank = "Bank,100,2027-01-01,2027-12-31,rent,100"
   expect payer([rent, food, bank]) == "arts"
   expect payer([food, rent, bank]) == "arts"
+}
+
+// Plans from a grants file whose rows are shuffled and respelled. Returns each share's expense, its
+// grant's total and its amount.
+fn shares_from_file(
+  edit rng: random.Rng,
+  grants: [Grant],
+  expenses: [Expense],
+) -> List<(Size, Amount, Amount)> {
+  var rows = List<Text>()
+  for one in grants {
+    for category, cap in one.caps {
+      terms = "{one.total},{one.start},{one.end}"
+      rows.push("{cell(edit rng, one.name)},{terms},{cell(edit rng, category.name)},{cap}")
+    }
+  }
+
+  rng.shuffle(edit rows)
+  listed = sheets.read_grants("grant,total,start,end,category,cap\n{rows.join("\n")}")
+  shares = allocate.plan(listed, expenses).shares
+  shares.map(share => (share.expense, listed[share.grant].total, share.amount)).sorted()
+}
+
+// With just three days, grants often end together. Each has a total of its own, to be known by.
+test "the order and the spelling of a file's rows have no effect on who pays" (seed: u64) {
+  var rng = random.new(seed)
+  var grants = random_grants(edit rng, 10, 3, 100)
+  for at, edit one in grants { one.total = Money.units(50 + at) }
+
+  expenses = random_expenses(edit rng, 20, 3, 40)
+  shares = shares_from_file(edit rng, grants, expenses)
+  expect shares_from_file(edit rng, grants, expenses) == shares
 }

@@ -33,5 +33,5 @@
 - `report.render` panics on a plan that `audit.check` wouldn't give for those grants and expenses.
 - Among costs of one category that the same grants may pay, the oldest is covered first, and then the
   first by id. The number of split expenses isn't guaranteed to be the fewest.
-- In a tie, ids and names are compared character by character, so E-10 comes before E-9, and capitals
-  come before small letters.
+- In a tie, ids and names are compared character by character, so E-10 comes before E-9. In an
+  expense's id, capitals come before small letters. In a grant's name, case has no effect.

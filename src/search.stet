@@ -8,6 +8,7 @@ import time
 import ./flow
 import ../funding { Amount, Category, Expense, Grant, Money, Share }
 import ./limits { Limit }
+import ./names
 
 // The shares, and the limits that stop any plan from spending more. Neither has been checked.
 pub data Proposal { shares: List<Share>, bottleneck: Set<Limit> }
@@ -54,9 +55,10 @@ pub fn propose(grants: [Grant], expenses: [Expense]) -> Proposal {
 }
 
 // This is the tiebreak. Each grant spends all that it can before the next one starts, so what's
-// left over is on the grants that have the longest to find other costs.
+// left over is on the grants that have the longest to find other costs. A grant's name is
+// spelled as on its first row, so only its key is the same in any order of the rows.
 fn spending_order(grants: [Grant]) -> List<Size> {
-  positions(grants.size).sorted_by(at => (grants[at].end, grants[at].name[..]))
+  positions(grants.size).sorted_by(at => (grants[at].end, names.key(grants[at].name)))
 }
 
 // Each category's expenses, oldest first. The order of the input has no effect on this.

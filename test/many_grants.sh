@@ -29,5 +29,21 @@ plan() {
   (ulimit -t 30; "$PROGRAM" grants.csv expenses.csv > plan.txt) || { echo "no plan in 30 s: $*"; exit 1; }
 }
 
-write_books 5000 500 30 100
-plan 5000 500 30 100
+# Money that's short, about right or plentiful, in few categories or many, from long or short grants.
+for shape in "5000 500 30 80" "5000 500 30 100" "5000 500 30 300" "3000 200 100 100" "50000 3 4 200"; do
+  write_books $shape
+  plan "$shape"
+done
+
+# Each grant takes the older of its two costs, and then the last one makes them all move along.
+awk '
+  BEGIN {
+    year = ",2027-01-01,2027-12-31,"
+    print "grant,total,start,end,category,cap\nLast,1" year "c0,1" > "grants.csv"
+    print "id,date,category,amount" > "expenses.csv"
+    for (at = 0; at < 15000; at++) {
+      print "G" at ",1" year "c" at ",1\nG" at ",,,,c" at + 1 ",1" > "grants.csv"
+    }
+    for (at = 0; at <= 15000; at++) printf "E%05d,2027-06-01,c%d,1\n", at, at > "expenses.csv"
+  }'
+plan "a chain of moves"

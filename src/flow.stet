@@ -1,4 +1,8 @@
-// Maximum flow, by Dinic's algorithm, from one source after another.
+// Maximum flow along shortest paths, from one source after another.
+//
+// Each node keeps an estimate of its distance to the sink, which guides the search. Sending flow
+// never brings a node nearer, so the estimates carry over from one source to the next. Searching
+// afresh for each would read most of the network thousands of times.
 //
 // The graph library's max_flow won't do here. Its capacities have 32 bits, which is under 43
 // million in cents, and it can't let one source go before another.
@@ -9,21 +13,26 @@ pub const sink: Size = 0
 // Edge e is the arcs 2e, which can add flow to it, and 2e + 1, which can take that flow back.
 type Arc { to: Size, room: Int }
 
-// A node's level is its distance from the source in the current round.
-type Level = unseen | at(Size) | stuck
-
 type Node {
   arcs: List<Size> = [],
-  level: Level = :unseen,
-  next_arc: Size = 0,  // The arcs before this one are no more use in the current round.
+  distance: Size? = 0,  // No way to the sink has fewer arcs than this. None if there's no way.
+  next_arc: Size = 0,   // The arcs before this one are no more use until the distance changes.
 }
 
-pub type Network { nodes: List<Node>, arcs: List<Arc> }
+pub type Network {
+  nodes: List<Node>,
+  arcs: List<Arc>,
+  layers: List<Set<Size>>,  // The nodes at each distance.
+  rescanned: Int = 0,       // The arcs that `raise_distance` has read since the last measuring.
+}
 
-pub fn Network.new() -> Network { Network { nodes: [Node {}], arcs: [] } }
+pub fn Network.new() -> Network {
+  Network { nodes: [Node {}], arcs: [], layers: [Set.of([sink])] }
+}
 
 pub fn Network.add_node(edit self) -> Size {
   @nodes.push(Node {})
+  @place(@nodes.size - 1, 0)
   @nodes.size - 1
 }
 
@@ -42,59 +51,18 @@ pub fn Network.add_edge(edit self, from: Size, to: Size, capacity: Int) -> Size 
 
 pub fn Network.flow_on(self, edge: Size) -> Int { @arcs[2 * edge + 1].room }
 
-// Whether this node could be reached from a source that couldn't send all that it had. Every edge
-// from a stuck node to any other kind is full, so those edges are part of a minimum cut.
-pub fn Network.is_stuck(self, node: Size) -> Bool { @nodes[node].level == :stuck }
+// Whether this node is known to have no way to the sink. A source that couldn't send all that it
+// had is stuck. Every edge from a stuck node to any other kind is full, so those edges are part of
+// a minimum cut.
+pub fn Network.is_stuck(self, node: Size) -> Bool { @nodes[node].distance is none }
 
 // Sends as much of `supply` as can reach the sink, and returns how much that was. Flow from earlier
 // sources may be rerouted to make room, but is never reduced.
 pub fn Network.send(edit self, source: Size, supply: Int) -> Int {
   require source != sink, supply >= 0
 
-  var left = supply
-  while left > 0 and not @is_stuck(source) {
-    seen = @assign_levels(source)
-    if @nodes[sink].level == :unseen {
-      // No later flow can open a way out of these nodes, so later searches skip them.
-      for node in seen { @nodes[node].level = :stuck }
-    } else {
-      left -= @fill_shortest_paths(source, left)
-      for node in seen { (@nodes[node].level, @nodes[node].next_arc) = (:unseen, 0) }
-    }
-  }
-
-  supply - left
-}
-
-// Searches breadth first until it finds the sink, and returns the nodes that it gave a level.
-fn Network.assign_levels(edit self, source: Size) -> List<Size> {
-  @nodes[source].level = :at(0)
-  var seen: List<Size> = [source], done: Size = 0
-  while done < seen.size {
-    node = seen[done]
-    done += 1
-    next_level = @level_after(node)
-    for position in 0..@nodes[node].arcs.size {
-      arc = @arcs[@nodes[node].arcs[position]]
-      if arc.room == 0 or @nodes[arc.to].level != :unseen { continue }
-      @nodes[arc.to].level = next_level
-      seen.push(arc.to)
-      if arc.to == sink { return seen }
-    }
-  }
-
-  seen
-}
-
-fn Network.level_after(self, node: Size) -> Level {
-  :at(distance) = @nodes[node].level else panic("a search only visits nodes that have a level")
-  :at(distance + 1)
-}
-
-// Sends up to `supply` along paths that go up one level at each step, and returns how much it sent.
-fn Network.fill_shortest_paths(edit self, source: Size, supply: Int) -> Int {
   var sent = 0, path = List<Size>(), node = source
-  while sent < supply {
+  while sent < supply and not @is_stuck(source) {
     if node == sink {
       sent += @push_along(path, supply - sent)
       path.clear()
@@ -102,25 +70,84 @@ fn Network.fill_shortest_paths(edit self, source: Size, supply: Int) -> Int {
     } else if @find_arc_onward(node) is some(arc) {
       path.push(arc)
       node = @arcs[arc].to
+    } else if @rescanned > @arcs.size {
+      // Raising distances one at a time has now cost as much as measuring them all would.
+      @measure_distances()
+      path.clear()
+      node = source
     } else {
-      // This is a dead end, so step back and pass over the arc that led here.
-      arc = path.pop() else break
-      node = @arcs[opposite(arc)].to
-      @nodes[node].next_arc += 1
+      // This is a dead end, so it's further from the sink than it seemed. Step back.
+      @raise_distance(node)
+      if path.pop() is some(arc) { node = @arcs[opposite(arc)].to }
     }
   }
 
   sent
 }
 
+// Returns the first arc that has room and leads one step nearer to the sink.
 fn Network.find_arc_onward(edit self, node: Size) -> Size? {
-  next_level = @level_after(node)
+  nearer = @distance_of(node) - 1
   while @nodes[node].arcs.get(@nodes[node].next_arc) is some(arc) {
-    if @arcs[arc].room > 0 and @nodes[@arcs[arc].to].level == next_level { return arc }
+    if @arcs[arc].room > 0 and @nodes[@arcs[arc].to].distance == nearer { return arc }
     @nodes[node].next_arc += 1
   }
 
   none
+}
+
+// Puts a node one step beyond the nearest that it has room to reach. If there's none, it's stuck.
+fn Network.raise_distance(edit self, node: Size) {
+  was = @distance_of(node)
+  var nearest: Size? = none
+  for arc in @nodes[node].arcs {
+    if @arcs[arc].room == 0 { continue }
+    distance = @nodes[@arcs[arc].to].distance else continue
+    nearest = min(distance, nearest else distance)
+  }
+
+  @rescanned += @nodes[node].arcs.size
+  _ = @layers[was].swap_remove(node)
+  if nearest is some(distance) { @place(node, distance + 1) } else { @nodes[node].distance = none }
+
+  // A way to the sink passes through every smaller distance, so there's none from beyond a gap.
+  if @layers[was].is_empty() {
+    for layer in @layers.split_off(was) {
+      for beyond in layer { @nodes[beyond].distance = none }
+    }
+  }
+}
+
+// Makes every distance exact, by searching breadth first, back from the sink.
+fn Network.measure_distances(edit self) {
+  for edit node in @nodes { node.distance = none }
+  @layers.clear()
+  @rescanned = 0
+  @place(sink, 0)
+
+  var distance: Size = 0
+  while distance < @layers.size {
+    for node in @layers[distance].keys() {
+      for position in 0..@nodes[node].arcs.size {
+        arc = @nodes[node].arcs[position]
+        from = @arcs[arc].to
+        if @arcs[opposite(arc)].room > 0 and @is_stuck(from) { @place(from, distance + 1) }
+      }
+    }
+
+    distance += 1
+  }
+}
+
+fn Network.distance_of(self, node: Size) -> Size {
+  @nodes[node].distance else panic("no path goes through a stuck node")
+}
+
+// Gives a distance to a node that isn't in any layer.
+fn Network.place(edit self, node: Size, distance: Size) {
+  (@nodes[node].distance, @nodes[node].next_arc) = (distance, 0)
+  @layers.grow_to(distance + 1, Set())
+  @layers[distance].add(node)
 }
 
 // Sends as much of `supply` as the path has room for, and returns how much that was.

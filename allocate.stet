@@ -79,7 +79,10 @@ pub fn plan(grants: [Grant], expenses: [Expense]) -> Plan fails Refusal {
   if max(granted, incurred) > max_sum.units { fail Refusal.too_much_money }
 
   proposal = search.propose(grants, expenses)
-  left = audit.balances(grants, expenses, proposal.shares) else panic("the search broke a rule")
+  left = audit.balances(grants, expenses, proposal.shares) catch _ {
+    panic("the search broke a rule")
+  }
+
   checked = Plan { shares: proposal.shares, uncovered: left.uncovered, returned: left.returned }
   spent = checked.shares.sum(share => share.amount.units)
   if limits.ceiling(grants, expenses, proposal.bottleneck) != spent {

@@ -10,6 +10,37 @@ pub data Plan {
   returned: List<Amount>,   // For each grant, what goes back to its funder.
 }
 
+// The first share that breaks a rule, by its position in its list.
+pub data BadShare { at: Size, mistake: Mistake }
+
+// A share passes a limit together with those before it.
+pub type Mistake =
+  | unknown_expense
+  | unknown_grant
+  | outside_categories
+  | outside_dates
+  | over_expense(excess: Amount)
+  | over_cap(excess: Amount)
+  | over_total(excess: Amount)
+
+pub BadShare is Shown {
+  fn text(self) -> Text { "the share at position {@at}: {@mistake}" }
+}
+
+pub Mistake is Shown {
+  fn text(self) -> Text {
+    match self {
+      :unknown_expense => "there's no such expense"
+      :unknown_grant => "there's no such grant"
+      :outside_categories => "the expense is outside the grant's categories"
+      :outside_dates => "the expense is outside the grant's dates"
+      :over_expense(excess) => "this passes the expense's amount by {excess.text().with_commas()}"
+      :over_cap(excess) => "this passes the grant's cap by {excess.text().with_commas()}"
+      :over_total(excess) => "this passes the grant's total by {excess.text().with_commas()}"
+    }
+  }
+}
+
 // All that some shares leave.
 internal data Balances {
   uncovered: List<Amount>,
@@ -51,7 +82,7 @@ pub fn check(grants: [Grant], expenses: [Expense], take shares: List<Share>) -> 
 
   if has_repeats(grants, expenses) { return none }
 
-  left = try balances(grants, expenses, shares)
+  left = balances(grants, expenses, shares) catch _ { return none }
   Plan { shares, uncovered: left.uncovered, returned: left.returned }
 }
 
@@ -78,13 +109,21 @@ internal fn first_repeat(listed: [Text]) -> Text? {
   none
 }
 
-// Returns what these shares leave, or none if they break a rule. The caller looks for repeats.
-internal fn balances(grants: [Grant], expenses: [Expense], shares: [Share]) -> Balances? {
+// Returns what these shares leave, or fails at the first that breaks a rule. The caller looks for
+// a grant or an expense that's listed twice.
+internal fn balances(grants: [Grant], expenses: [Expense], shares: [Share]) -> Balances
+    fails BadShare {
   proved require funding.lists_nothing_twice(grants, expenses)
   claim never panics
-  claim (result is not none) == funding.is_allowed(grants, expenses, shares)
-  claim if result is some(left) {
-    is_left(grants, expenses, shares, left) and funding.pays_no_id_twice(expenses, shares)
+  claim succeeds == funding.is_allowed(grants, expenses, shares)
+  claim if succeeds {
+    is_left(grants, expenses, shares, result) and funding.pays_no_id_twice(expenses, shares)
+  }
+
+  claim if fails BadShare { at, mistake } {
+    at < shares.size
+      and funding.is_allowed(grants, expenses, shares[..at])
+      and is_true(mistake, grants, expenses, shares[..at], shares[at])
   }
 
   var uncovered: List<Amount> = expenses.map(expense => expense.amount)
@@ -96,18 +135,60 @@ internal fn balances(grants: [Grant], expenses: [Expense], shares: [Share]) -> B
     invariant is_returned(grants, shares[..at], returned)
     invariant is_room(grants, expenses, shares[..at], room)
 
-    grant = try grants.get(share.grant)
-    expense = try expenses.get(share.expense)
-    if not grant.may_pay(expense) { return none }
+    expense = expenses.get(share.expense) else fail BadShare { at, mistake: :unknown_expense }
+    grant = grants.get(share.grant) else fail BadShare { at, mistake: :unknown_grant }
+    if not grant.caps.has(expense.category) { fail BadShare { at, mistake: :outside_categories } }
+    if not grant.may_pay(expense) { fail BadShare { at, mistake: :outside_dates } }
 
-    under_cap = try room[share.grant].get(expense.category)
-    room[share.grant][expense.category] = try Amount.of(under_cap - share.amount)
-    uncovered[share.expense] = try Amount.of(uncovered[share.expense] - share.amount)
-    returned[share.grant] = try Amount.of(returned[share.grant] - share.amount)
+    unpaid = uncovered[share.expense]
+    under_cap = room[share.grant][expense.category]
+    unspent = returned[share.grant]
+    amount = share.amount
+    if amount > unpaid {
+      fail BadShare { at, mistake: :over_expense(amount - unpaid) }
+    }
+
+    if amount > under_cap { fail BadShare { at, mistake: :over_cap(amount - under_cap) } }
+    if amount > unspent { fail BadShare { at, mistake: :over_total(amount - unspent) } }
+
+    uncovered[share.expense] = unpaid - amount
+    room[share.grant][expense.category] = under_cap - amount
+    returned[share.grant] = unspent - amount
   }
 
   proof rows_are_ids(expenses, shares)
   Balances { uncovered, returned, room }
+}
+
+// What each mistake means, for a share that comes after the `earlier` ones.
+pub spec fn is_true(
+  mistake: Mistake,
+  grants: [Grant],
+  expenses: [Expense],
+  earlier: [Share],
+  share: Share,
+) -> Bool {
+  expense = expenses.get(share.expense) else return mistake is :unknown_expense
+  grant = grants.get(share.grant) else return mistake is :unknown_grant
+  cap = grant.caps.get(expense.category) else return mistake is :outside_categories
+  cents = share.amount.units
+  match mistake {
+    :unknown_expense | :unknown_grant | :outside_categories => false
+    :outside_dates => expense.date < grant.start or grant.end < expense.date
+    :over_expense(excess) =>
+      passes_by(funding.paid_for(earlier, share.expense) + cents, expense.amount, excess)
+    :over_cap(excess) => passes_by(
+      funding.paid_in(expenses, earlier, share.grant, expense.category) + cents,
+      cap,
+      excess,
+    )
+    :over_total(excess) =>
+      passes_by(funding.paid_by(earlier, share.grant) + cents, grant.total, excess)
+  }
+}
+
+spec fn passes_by(cents: Int, limit: Amount, excess: Amount) -> Bool {
+  excess > 0 and cents == limit.units + excess.units
 }
 
 // When no id is repeated, what's paid under an id is what's paid for its one row.

@@ -28,7 +28,7 @@ fn audited_balances(grants: [Grant], expenses: [Expense], plan: Plan) -> Balance
 
   if audit.has_repeats(grants, expenses) { return none }
 
-  left = try audit.balances(grants, expenses, plan.shares)
+  left = audit.balances(grants, expenses, plan.shares) catch _ { return none }
   if left.uncovered != plan.uncovered or left.returned != plan.returned { return none }
   left
 }

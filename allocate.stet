@@ -1,8 +1,9 @@
 // Plans which grant pays for what.
 pub module
 
-import ./audit { Plan }
+import ./audit { BadShare, Plan }
 import ./funding { Amount, Expense, Grant, Share }
+import ./src/ledger
 import ./src/limits
 import ./src/search
 
@@ -21,6 +22,14 @@ pub Refusal is Shown {
     }
   }
 }
+
+// A plan that was made around booked shares, as at a month's close.
+pub type Close {
+  pub readonly plan: Plan,         // Each share is whole: what was booked, and what's new.
+  pub readonly new: List<Amount>,  // For each of the plan's shares, the part that wasn't booked.
+}
+
+pub Close is Equal
 
 // Returns a plan that sends back as little money as any can. Names and ids have to differ by more
 // than case, spacing or invisible characters, or a row that was pasted twice would be funded twice.
@@ -61,22 +70,9 @@ pub fn plan(grants: [Grant], expenses: [Expense]) -> Plan fails Refusal {
   }
 
   // Nothing is counted twice by being listed twice, and only that or too much money is refused.
-  claim succeeds
-    == (funding.lists_nothing_twice(grants, expenses)
-      and grants.sum(grant => grant.total.units) <= max_sum.units
-      and expenses.sum(expense => expense.amount.units) <= max_sum.units)
+  claim succeeds == can_be_planned(grants, expenses)
 
-  if audit.first_repeat(grants.map(grant => grant.name)) is some(name) {
-    fail Refusal.repeated_grant(name)
-  }
-
-  if audit.first_repeat(expenses.map(expense => expense.id)) is some(id) {
-    fail Refusal.repeated_expense(id)
-  }
-
-  granted = grants.sum(grant => i128(grant.total.units))
-  incurred = expenses.sum(expense => i128(expense.amount.units))
-  if max(granted, incurred) > max_sum.units { fail Refusal.too_much_money }
+  check_books(grants, expenses)
 
   proposal = search.propose(grants, expenses)
   left = audit.balances(grants, expenses, proposal.shares) catch _ {
@@ -93,6 +89,48 @@ pub fn plan(grants: [Grant], expenses: [Expense]) -> Plan fails Refusal {
   proof audit.uncovered_is_unpaid(grants, expenses, checked)
   proof best_leaves_no_room(grants, expenses, checked.shares)
   checked
+}
+
+// Like `plan`, but never moves or reduces the shares that are already booked. The grants and
+// expenses keep their full amounts. A mistake in those comes first, and then the first bad share.
+pub fn plan_around(grants: [Grant], expenses: [Expense], booked: [Share]) -> Close
+    fails Refusal | BadShare {
+  check_books(grants, expenses)
+  before = ledger.check(grants, expenses, booked)
+
+  (open_grants, open_expenses) = ledger.remainder(grants, expenses, before)
+  proposal = search.propose(open_grants, open_expenses)
+  (shares, new) = ledger.combine(booked, proposal.shares)
+  left = audit.balances(grants, expenses, shares) catch _ { panic("the search broke a rule") }
+  added = shares.sum(share => share.amount.units) - booked.sum(share => share.amount.units)
+  if limits.ceiling(open_grants, open_expenses, proposal.bottleneck) != added {
+    panic("the search didn't show that its plan is the best")
+  }
+
+  Close { plan: Plan { shares, uncovered: left.uncovered, returned: left.returned }, new }
+}
+
+// Refuses just the grants and expenses that `plan` does, without making a plan.
+pub fn check_books(grants: [Grant], expenses: [Expense]) fails Refusal {
+  claim succeeds == can_be_planned(grants, expenses)
+
+  if audit.first_repeat(grants.map(grant => grant.name)) is some(name) {
+    fail Refusal.repeated_grant(name)
+  }
+
+  if audit.first_repeat(expenses.map(expense => expense.id)) is some(id) {
+    fail Refusal.repeated_expense(id)
+  }
+
+  granted = grants.sum(grant => i128(grant.total.units))
+  incurred = expenses.sum(expense => i128(expense.amount.units))
+  if max(granted, incurred) > max_sum.units { fail Refusal.too_much_money }
+}
+
+pub spec fn can_be_planned(grants: [Grant], expenses: [Expense]) -> Bool {
+  funding.lists_nothing_twice(grants, expenses)
+    and grants.sum(grant => grant.total.units) <= max_sum.units
+    and expenses.sum(expense => expense.amount.units) <= max_sum.units
 }
 
 // If there were room, the same shares and one more cent would be a better plan.

@@ -129,3 +129,75 @@ test "a chain of a thousand grants moves to make room for one more" {
   expect plan(chain, expenses).uncovered.last() == 1
   expect plan(chain + [grant("Last", 1, (0, 9_999), [("c0", 1)])], expenses).returned.sum() == 0
 }
+
+test "a partly booked cost is topped up by the same grant, as one share" {
+  grants = [grant("Arts", 900, (1, 365), [("rent", 500)])]
+  expenses = [expense("E-1", 74, "rent", 650.25)]
+  close = plan_around(grants, expenses, [share(0, 0, 200)])
+  expect close.plan == Plan { shares: [share(0, 0, 500)], uncovered: [150.25], returned: [400] }
+  expect close.new == [300]
+
+  expect plan_around(grants, expenses, [share(0, 0, 500.01)]) fails BadShare {
+    at: 0,
+    mistake: :over_cap(0.01),
+  }
+
+  expect plan_around(grants, expenses, [share(0, 1, 200)]) fails BadShare {
+    at: 0,
+    mistake: :unknown_grant,
+  }
+}
+
+test "a booked share stays where it is, even if moving it would return less" {
+  grants = [
+    grant("Flexible", 100, (1, 30), [("rent", 100), ("travel", 100)]),
+    grant("Rent only", 100, (1, 60), [("rent", 100)]),
+  ]
+
+  expenses = [expense("office", 1, "rent", 100), expense("train", 2, "travel", 100)]
+  close = plan_around(grants, expenses, [share(0, 0, 60)])
+  expect close.plan.shares == [share(0, 0, 60), share(0, 1, 40), share(1, 0, 40)]
+  expect close.new == [0, 40, 40] and close.plan.returned == [0, 60]
+}
+
+test "a booked share of zero is checked, and books nothing" {
+  grants = [grant("A", 9, (1, 5), [("rent", 9)]), grant("B", 9, (1, 9), [("rent", 9)])]
+  expenses = [expense("a", 1, "rent", 6), expense("b", 9, "rent", 0)]
+  expect plan_around(grants, expenses, [share(0, 1, 0)]).plan.shares == [share(0, 0, 6)]
+  expect plan_around(grants, expenses, [share(1, 0, 0)]) fails BadShare {
+    at: 0,
+    mistake: :outside_dates,
+  }
+
+  expect plan_around(grants, expenses, [share(0, 1, 0), share(0, 1, 1)]) fails BadShare {
+    at: 1,
+    mistake: :repeated,
+  }
+}
+
+test "a mistake in the books comes first, and then the first bad share" {
+  grants = [grant("Arts", 9, (1, 9), [("rent", 9)])]
+  rent = expense("a", 1, "rent", 6)
+  expect plan_around(grants, [rent, rent], [share(7, 0, 1)]) fails Refusal.repeated_expense("a")
+  expect plan_around(
+    grants,
+    [rent],
+    [share(0, 0, 1), share(7, 0, 1), share(0, 0, 1)],
+  ) fails BadShare { at: 1, mistake: :unknown_expense }
+  expect plan_around(
+    grants,
+    [rent],
+    [share(0, 0, 6), share(0, 0, 6), share(7, 0, 1)],
+  ) fails BadShare { at: 1, mistake: :repeated }
+}
+
+test "the largest sums can be booked, and the largest amount is refused" {
+  most = funding.Money.units(Int.max_value())
+  grants = [grant("Large", max_sum, (1, 9), [("rent", most)])]
+  costs = [expense("a", 1, "rent", max_sum - 0.01), expense("b", 1, "rent", 0.01)]
+  expect plan_around(grants, costs, [share(0, 0, max_sum - 0.02)]).new == [0.01, 0.01]
+  expect plan_around(grants, costs, [share(0, 0, 1), share(1, 0, most)]) fails BadShare {
+    at: 1,
+    mistake: :over_expense(most - 0.01),
+  }
+}

@@ -17,6 +17,7 @@ pub data BadShare { at: Size, mistake: Mistake }
 pub type Mistake =
   | unknown_expense
   | unknown_grant
+  | repeated  // Only booked shares have to differ in their expense or their grant.
   | outside_categories
   | outside_dates
   | over_expense(excess: Amount)
@@ -32,6 +33,7 @@ pub Mistake is Shown {
     match self {
       :unknown_expense => "there's no such expense"
       :unknown_grant => "there's no such grant"
+      :repeated => "the same expense and grant were already given"
       :outside_categories => "the expense is outside the grant's categories"
       :outside_dates => "the expense is outside the grant's dates"
       :over_expense(excess) => "this passes the expense's amount by {excess.text().with_commas()}"
@@ -174,6 +176,7 @@ pub spec fn is_true(
   cents = share.amount.units
   match mistake {
     :unknown_expense | :unknown_grant | :outside_categories => false
+    :repeated => any other in earlier { funding.is_same_pair(other, share) }
     :outside_dates => expense.date < grant.start or grant.end < expense.date
     :over_expense(excess) =>
       passes_by(funding.paid_for(earlier, share.expense) + cents, expense.amount, excess)

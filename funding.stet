@@ -60,6 +60,28 @@ pub spec fn is_allowed(grants: [Grant], expenses: [Expense], shares: [Share]) ->
     and is_within_totals(grants, shares)
 }
 
+// Whether a plan can be made around these shares.
+pub spec fn can_be_booked(grants: [Grant], expenses: [Expense], booked: [Share]) -> Bool {
+  is_allowed(grants, expenses, booked) and has_no_pair_twice(booked)
+}
+
+pub spec fn has_no_pair_twice(shares: [Share]) -> Bool {
+  every later in 0..shares.size {
+    every earlier in 0..later { not is_same_pair(shares[earlier], shares[later]) }
+  }
+}
+
+pub spec fn is_same_pair(one: Share, other: Share) -> Bool {
+  one.expense == other.expense and one.grant == other.grant
+}
+
+// Whether each booked share's grant still pays at least that much of its expense.
+pub spec fn keeps_booked(shares: [Share], booked: [Share]) -> Bool {
+  every kept in booked {
+    paid_on(shares, kept.expense, kept.grant) >= kept.amount.units
+  }
+}
+
 pub spec fn is_eligible(grant: Grant, expense: Expense) -> Bool {
   grant.caps.has(expense.category) and grant.start <= expense.date and expense.date <= grant.end
 }
@@ -149,6 +171,13 @@ pub spec fn paid_for_id(expenses: [Expense], shares: [Share], id: Text) -> Int {
 
 pub spec fn has_id(expenses: [Expense], share: Share, id: Text) -> Bool {
   share.expense < expenses.size and expenses[share.expense].id == id
+}
+
+// What one grant pays for one expense.
+pub spec fn paid_on(shares: [Share], expense: Int, grant: Int) -> Int {
+  shares.sum(share => {
+    if share.expense == expense and share.grant == grant { share.amount.units } else { 0 }
+  })
 }
 
 // What one grant pays in all.

@@ -2,6 +2,7 @@
 import random
 import time
 import unicode
+import ../audit
 import ../funding { Amount, Category, Expense, Grant, Money, Share }
 
 // Day 1 is 1 January 2027.
@@ -46,6 +47,24 @@ pub fn random_expenses(
     category = categories[rng.below(categories.size)]
     expense("cost {number}", rng.below(days), category, cents_up_to(edit rng, most_cents))
   })
+}
+
+// Shares that can be booked, in any order. Some are zero, and they're seldom part of the best plan.
+pub fn random_booked(edit rng: random.Rng, grants: [Grant], expenses: [Expense]) -> List<Share> {
+  var pairs = List<(Size, Size)>(), booked = List<Share>()
+  for cost in 0..expenses.size {
+    for payer in 0..grants.size {
+      if rng.below(2) == 0 { pairs.push((cost, payer)) }
+    }
+  }
+
+  rng.shuffle(edit pairs)
+  for (cost, payer) in pairs {
+    next = share(cost, payer, cents_up_to(edit rng, expenses[cost].amount.units))
+    if audit.check(grants, expenses, booked + [next]) is not none { booked.push(next) }
+  }
+
+  booked
 }
 
 const spaces: List<Text> = [" ", "  ", "\t", "\n", "\u{a0}", "\u{202f}", "\u{3000}"]

@@ -1,7 +1,7 @@
 // Compares the planner with trying every plan, on books that hold just a few cents.
 import random
-import ./fixtures { day, random_expenses, random_grants }
-import ../funding { Amount, Category, Expense, Grant }
+import ./fixtures { day, random_booked, random_expenses, random_grants }
+import ../funding { Amount, Category, Expense, Grant, Share }
 import ../allocate
 
 // Gives each cent of cost to each grant that can take it, or to none. Returns every list of what
@@ -89,4 +89,63 @@ test "the search passes its checks on books of any shape, and with amounts of an
     expenses = random_expenses(edit rng, rng.below(41), days, most_cents)
     expect allocate.plan(grants, expenses).shares.all(share => share.amount > 0)
   }
+}
+
+fn amount_on(shares: [Share], wanted: Share) -> Amount {
+  shares
+    .filter(one => (one.expense, one.grant) == (wanted.expense, wanted.grant))
+    .sum(one => one.amount)
+}
+
+// The books as a manager would have to rewrite them by hand, to plan the rest from nothing.
+fn less_booked(
+  grants: [Grant],
+  expenses: [Expense],
+  booked: [Share],
+) -> (List<Grant>, List<Expense>) {
+  var payers = copy grants, costs = copy expenses
+  for one in booked {
+    costs[one.expense].amount -= one.amount
+    payers[one.grant].total -= one.amount
+    payers[one.grant].caps[costs[one.expense].category] -= one.amount
+  }
+
+  (payers, costs)
+}
+
+test "around booked shares, returns the least that any plan does, with the same tiebreak" {
+  var rng = random.new(2)
+  for _ in 0..1_000 {
+    grants = random_grants(edit rng, 3, 2, 5).sorted_by(one => (one.end, one.name[..]))
+    expenses = random_expenses(edit rng, 6, 2, 2)
+    booked = random_booked(edit rng, grants, expenses)
+    (payers, costs) = less_booked(grants, expenses, booked)
+    cents = costs.flat_map(cost => List.filled(cost.amount.units, cost))
+    best = every_outcome(payers, cents).min_by(left => (left.sum(), left))
+    expect best == allocate.plan_around(grants, expenses, booked).plan.returned
+  }
+}
+
+test "a close is the booked shares, and a plan from nothing for what they leave" (seed: u64) {
+  var rng = random.new(seed)
+  most_cents = each(4, 300_000, allocate.max_sum.units / 40)
+  grants = random_grants(edit rng, rng.below(8), 4, 3 * most_cents)
+  expenses = random_expenses(edit rng, rng.below(20), 4, most_cents)
+  booked = random_booked(edit rng, grants, expenses)
+  (payers, costs) = less_booked(grants, expenses, booked)
+  added = allocate.plan(payers, costs).shares
+
+  var expected = List<Share>()
+  for cost in 0..expenses.size {
+    for payer in 0..grants.size {
+      pair = Share { expense: cost, grant: payer, amount: 0 }
+      amount = amount_on(booked + added, pair)
+      if amount > 0 { expected.push(Share { ..pair, amount }) }
+    }
+  }
+
+  close = allocate.plan_around(grants, expenses, booked)
+  expect close.plan.shares == expected
+  expect close.new == expected.map(one => amount_on(added, one))
+  expect allocate.plan_around(grants, expenses, []).plan == allocate.plan(grants, expenses)
 }

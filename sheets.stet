@@ -1,10 +1,13 @@
-// Reads grants and expenses from CSV, as a spreadsheet saves it.
+// Reads grants, expenses and booked shares from CSV, as a spreadsheet saves it.
 pub module
 
 import csv
 import time
 import unicode
-import ./funding { Amount, Category, Expense, Grant, Money }
+import ./allocate
+import ./audit { Mistake }
+import ./funding { Amount, Category, Expense, Grant, Money, Share }
+import ./src/ledger
 import ./src/names
 
 pub data SheetError { line: Int, message: Text }
@@ -52,6 +55,47 @@ pub fn read_expenses(text: Str) -> List<Expense> fails SheetError {
   expenses
 }
 
+// Reads the columns id, grant and amount, as shares that `allocate.plan_around` accepts for these
+// grants and expenses. A mistake in those comes first, and then the first bad row.
+pub fn read_booked(text: Str, grants: [Grant], expenses: [Expense]) -> List<Share>
+    fails SheetError | allocate.Refusal {
+  claim if succeeds { funding.can_be_booked(grants, expenses, result) }
+
+  allocate.check_books(grants, expenses)
+
+  expense_at = positions_by_key(expenses.map(expense => expense.id))
+  grant_at = positions_by_key(grants.map(grant => grant.name))
+  var booked = List<Share>(), lines = List<Int>(), unread: SheetError? = none
+  each_row(text, ["id", "grant", "amount"], row => {
+    booked.push(row.share(expense_at, grant_at) catch e {
+      fail booking_error(e.line, row.cell("id"), row.cell("grant"), e.message)
+    })
+
+    lines.push(row.reader.line)
+  }) catch e {
+    unread = e
+  }
+
+  // A row that breaks a rule comes before a later one that couldn't be read.
+  _ = ledger.check(grants, expenses, booked) catch bad {
+    id = expenses[booked[bad.at].expense].id
+    fail booking_error(lines[bad.at], id, grants[booked[bad.at].grant].name, "{bad.mistake}")
+  }
+
+  if unread is some(e) { fail e }
+  booked
+}
+
+fn positions_by_key(listed: [Text]) -> Map<Text, Size> {
+  var positions = Map<Text, Size>()
+  for at, name in listed { positions[names.key(name)] = at }
+  positions
+}
+
+fn booking_error(line: Int, id: Str, grant: Str, problem: Str) -> SheetError {
+  SheetError { line, message: "expense \"{id}\", grant \"{grant}\": {problem}" }
+}
+
 type Row { reader: read csv.Reader }
 
 // Columns may be in any order and any case. Other columns and blank rows are passed over.
@@ -86,6 +130,21 @@ fn Row.check_same_terms(self, grant: Grant) {
   if differs {
     fail @error("an earlier row gives \"{grant.name}\" another total or other dates")
   }
+}
+
+fn Row.share(self, expense_at: Map<Text, Size>, grant_at: Map<Text, Size>) -> Share {
+  Share {
+    expense: @position("id", expense_at, :unknown_expense),
+    grant: @position("grant", grant_at, :unknown_grant),
+    amount: @amount("amount"),
+  }
+}
+
+// A caller's own id or name may be blank, so a blank cell is refused only if it matches nothing.
+fn Row.position(self, column: Str, positions: Map<Text, Size>, unknown: Mistake) -> Size {
+  if positions.get(names.key(@cell(column))) is some(at) { return at }
+  _ = @required(column)
+  fail @error("{unknown}")
 }
 
 fn Row.category(self) -> Category { Category(@required("category")) }

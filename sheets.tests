@@ -1,5 +1,5 @@
 import random
-import ./src/fixtures { expense, grant, random_expenses, random_grants }
+import ./src/fixtures { expense, grant, random_expenses, random_grants, share }
 
 const grant_header: Str = "grant,total,start,end,category,cap\n"
 const arts_row: Str = "Arts,100,2027-01-01,2027-01-31,Rent,60\n"
@@ -179,4 +179,79 @@ test "no cell makes a reader panic" (cell: Text, column: u8) {
   cells[column % 6] = cell
   _ = grants_error(cells.join(","))
   _ = expenses_error([cells[0], cells[3], cells[4], cells[5]].join(","))
+  _ = booked_error([cells[4], cells[0], cells[5]].join(","))
+}
+
+fn read_sample_booked(text: Str) -> List<Share> {
+  grants = [
+    grant("Arts", 1_000, (1, 60), [("rent", 900), ("supplies", 500)]),
+    grant("Bank", 1_000, (1, 31), [("rent", 900)]),
+  ]
+
+  expenses = [
+    expense("E-1", 5, "rent", 500),
+    expense("E-2", 36, "rent", 700),
+    expense("E-3", 41, "supplies", 120.50),
+  ]
+
+  read_booked(text, grants, expenses)
+}
+
+fn booked_error(rows: Str) -> Text {
+  _ = read_sample_booked("id,grant,amount\n{rows}") catch e { return "{e}" }
+  "accepted"
+}
+
+test "booked shares are read like the other files, and there may be none" {
+  text =
+    "\u{feff}Grant,Amount,ID,memo\r\nARTS,$20.50,e-3,deposit\r\n,,,\r\n bank ,0,E-\u{200b}1,\r\n"
+  expect read_sample_booked(text) == [share(2, 0, 20.50), share(0, 1, 0)]
+  expect read_sample_booked("id,grant,amount") == []
+  expect read_sample_booked("") fails SheetError { line: 1, message: "there's no column named id" }
+}
+
+test "a bad booked row is refused with its line, its expense, its grant and what's wrong" {
+  (rows, expected) = each(
+    ("E-9,Arts,0", `line 2: expense "E-9", grant "Arts": there's no such expense`),
+    ("E-1,Art,0", `line 2: expense "E-1", grant "Art": there's no such grant`),
+    (",Arts,1", `line 2: expense "", grant "Arts": id is blank`),
+    ("E-1,Arts,-1", `line 2: expense "E-1", grant "Arts": amount can't be negative`),
+    (
+      "E-3,Bank,0",
+      `line 2: expense "E-3", grant "Bank": the expense is outside the grant's categories`,
+    ),
+    ("E-2,Bank,0", `line 2: expense "E-2", grant "Bank": the expense is outside the grant's dates`),
+    (
+      "E-1,Arts,0\n\n,,\ne-1,arts,1",
+      `line 5: expense "E-1", grant "Arts": the same expense and grant were already given`,
+    ),
+    (
+      "\"E-1\n\",Arts,300\nE-1,Bank,200.01",
+      `line 4: expense "E-1", grant "Bank": this passes the expense's amount by 0.01`,
+    ),
+    (
+      "E-1,Arts,500\nE-2,Arts,417.25",
+      `line 3: expense "E-2", grant "Arts": this passes the grant's cap by 17.25`,
+    ),
+    (
+      "E-1,Arts,500\nE-2,Arts,400\nE-3,Arts,120",
+      `line 4: expense "E-3", grant "Arts": this passes the grant's total by 20.00`,
+    ),
+  )
+
+  expect booked_error(rows) == expected
+}
+
+test "the first bad booked row is the one that's named, whatever is wrong with each" {
+  bad: List<Text> = [
+    "E-1,Arts,501", "E-2,Bank,1", "E-9,Arts,1", "E-1,Arts,x", "E-1,Arts", "E\"1,a,1",
+  ]
+  first = bad[each(0..6)]
+  expect booked_error(first).starts_with("line 2: ")
+  expect booked_error("{first}\n{bad[each(0..6)]}") == booked_error(first)
+}
+
+test "a mistake in the books comes before any in the booked file" {
+  rent = expense("E-1", 1, "rent", 1)
+  expect read_booked("", [], [rent, rent]) fails allocate.Refusal.repeated_expense("E-1")
 }

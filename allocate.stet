@@ -2,7 +2,7 @@
 pub module
 
 import ./audit { BadShare, Plan }
-import ./funding { Amount, Expense, Grant, Share }
+import ./funding { Amount, Expense, Grant, Money, Share }
 import ./src/ledger
 import ./src/limits
 import ./src/search
@@ -27,6 +27,7 @@ pub Refusal is Shown {
 pub type Close {
   pub readonly plan: Plan,         // Each share is whole: what was booked, and what's new.
   pub readonly new: List<Amount>,  // For each of the plan's shares, the part that wasn't booked.
+  pub readonly cost: Amount,       // How much less a plan from nothing would return.
 }
 
 pub Close is Equal
@@ -80,7 +81,7 @@ pub fn plan(grants: [Grant], expenses: [Expense]) -> Plan fails Refusal {
   }
 
   checked = Plan { shares: proposal.shares, uncovered: left.uncovered, returned: left.returned }
-  spent = checked.shares.sum(share => share.amount.units)
+  spent = cents_paid(checked.shares)
   if limits.ceiling(grants, expenses, proposal.bottleneck) != spent {
     panic("the search didn't show that its plan is the best")
   }
@@ -102,12 +103,15 @@ pub fn plan_around(grants: [Grant], expenses: [Expense], booked: [Share]) -> Clo
   proposal = search.propose(open_grants, open_expenses)
   (shares, new) = ledger.combine(booked, proposal.shares)
   left = audit.balances(grants, expenses, shares) catch _ { panic("the search broke a rule") }
-  added = shares.sum(share => share.amount.units) - booked.sum(share => share.amount.units)
-  if limits.ceiling(open_grants, open_expenses, proposal.bottleneck) != added {
+  spent = cents_paid(shares)
+  if limits.ceiling(open_grants, open_expenses, proposal.bottleneck) != spent - cents_paid(booked) {
     panic("the search didn't show that its plan is the best")
   }
 
-  Close { plan: Plan { shares, uncovered: left.uncovered, returned: left.returned }, new }
+  // With nothing booked, this is the plan from nothing, and there's no need to search again.
+  best = if booked.is_empty() { spent } else { cents_paid(plan(grants, expenses).shares) }
+  checked = Plan { shares, uncovered: left.uncovered, returned: left.returned }
+  Close { plan: checked, new, cost: Money.units(best - spent) }
 }
 
 // Refuses just the grants and expenses that `plan` does, without making a plan.
@@ -132,6 +136,8 @@ pub spec fn can_be_planned(grants: [Grant], expenses: [Expense]) -> Bool {
     and grants.sum(grant => grant.total.units) <= max_sum.units
     and expenses.sum(expense => expense.amount.units) <= max_sum.units
 }
+
+fn cents_paid(shares: [Share]) -> Int { shares.sum(share => share.amount.units) }
 
 // If there were room, the same shares and one more cent would be a better plan.
 proof fn best_leaves_no_room(grants: [Grant], expenses: [Expense], shares: [Share]) {

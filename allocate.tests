@@ -135,7 +135,7 @@ test "a partly booked cost is topped up by the same grant, as one share" {
   expenses = [expense("E-1", 74, "rent", 650.25)]
   close = plan_around(grants, expenses, [share(0, 0, 200)])
   expect close.plan == Plan { shares: [share(0, 0, 500)], uncovered: [150.25], returned: [400] }
-  expect close.new == [300]
+  expect close.new == [300] and close.cost == 0
 
   expect plan_around(grants, expenses, [share(0, 0, 500.01)]) fails BadShare {
     at: 0,
@@ -157,7 +157,7 @@ test "a booked share stays where it is, even if moving it would return less" {
   expenses = [expense("office", 1, "rent", 100), expense("train", 2, "travel", 100)]
   close = plan_around(grants, expenses, [share(0, 0, 60)])
   expect close.plan.shares == [share(0, 0, 60), share(0, 1, 40), share(1, 0, 40)]
-  expect close.new == [0, 40, 40] and close.plan.returned == [0, 60]
+  expect close.new == [0, 40, 40] and close.plan.returned == [0, 60] and close.cost == 60
 }
 
 test "a booked share of zero is checked, and books nothing" {

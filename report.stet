@@ -2,6 +2,7 @@
 pub module
 
 import unicode
+import ./allocate { Close }
 import ./audit { Balances, Plan }
 import ./funding { Amount, Expense, Grant }
 import ./src/reasons { Reason }
@@ -9,10 +10,26 @@ import ./src/reasons { Reason }
 // The plan may be any that `allocate.plan` or `audit.check` gives for these grants and expenses.
 // Anyone can build or change a Plan, so it's audited again, and any other one panics.
 pub fn render(grants: [Grant], expenses: [Expense], plan: Plan) -> Text {
+  tables(grants, expenses, plan, none)
+}
+
+// Also shows what's new, and what the booked shares cost. The close has to be the one that
+// `allocate.plan_around` gave for these grants and expenses, and its plan is audited again.
+pub fn render_close(grants: [Grant], expenses: [Expense], close: Close) -> Text {
+  cost = if close.cost == 0 {
+    "None."
+  } else {
+    "A plan from nothing would return {money(close.cost)} less."
+  }
+
+  "{tables(grants, expenses, close.plan, close.new[..])}\nCOST OF BOOKED SHARES\n{cost}\n"
+}
+
+fn tables(grants: [Grant], expenses: [Expense], plan: Plan, new: [Amount]?) -> Text {
   left = audited_balances(grants, expenses, plan) else panic("the plan doesn't pass the audit")
   why = reasons.explain(grants, expenses, plan.shares, left)
   [
-    "PLAN\n{shares_table(grants, expenses, plan)}",
+    "PLAN\n{shares_table(grants, expenses, plan, new)}",
     "UNCOVERED COSTS\n{uncovered_table(expenses, plan, why)}",
     "RETURNED TO FUNDERS\n{returns_table(grants, plan)}",
   ].join("\n")
@@ -33,7 +50,7 @@ fn audited_balances(grants: [Grant], expenses: [Expense], plan: Plan) -> Balance
   left
 }
 
-fn shares_table(grants: [Grant], expenses: [Expense], plan: Plan) -> Text {
+fn shares_table(grants: [Grant], expenses: [Expense], plan: Plan, new: [Amount]?) -> Text {
   if plan.shares.is_empty() { return "No grant pays for anything.\n" }
 
   var rows: List<List<Text>> = [["Expense", "Date", "Category", "Cost", "Paid by", "Share"]]
@@ -42,7 +59,13 @@ fn shares_table(grants: [Grant], expenses: [Expense], plan: Plan) -> Text {
   }
 
   rows.push(["Total", "", "", "", "", cents_text(total(plan.shares.map(share => share.amount)))])
-  unicode.format_table(rows, [:left, :left, :left, :right, :left, :right])
+  if new is some(parts) {
+    rows[0].push("New")
+    for at, part in parts { rows[at + 1].push(money(part)) }
+    rows[parts.size + 1].push(cents_text(total(parts)))
+  }
+
+  unicode.format_table(rows, [:left, :left, :left, :right, :left, :right, :right])
 }
 
 fn uncovered_table(expenses: [Expense], plan: Plan, why: [Reason?]) -> Text {

@@ -1,8 +1,9 @@
-// allocate GRANTS EXPENSES
+// allocate GRANTS EXPENSES [--booked FILE]
 import cli
 import io
 import system
 import ../allocate
+import ../audit
 import ../report
 import ../sheets
 
@@ -10,22 +11,37 @@ import ../sheets
 data Options {
   grants: cli.File,    // CSV with the columns grant, total, start, end, category and cap
   expenses: cli.File,  // CSV with the columns id, date, category and amount
+  booked: cli.File?,   // CSV with the columns id, grant and amount, of shares to keep
 }
 
-Options is cli.Cli { grants as "GRANTS", expenses as "EXPENSES" }
+Options is cli.Cli {
+  grants as "GRANTS", expenses as "EXPENSES", booked as "--booked FILE"
+}
 
 type Failure = invalid(Text) | unreadable(Text)
 
-fn read_sheet<T: Owned>(file: cli.File, parse: fn(Str) -> T fails sheets.SheetError) -> T {
-  text = io.read_text(file.path()) catch e { fail Failure.unreadable(e.unquoted()) }
-  parse(text) catch e { fail Failure.invalid("{file.path().display()}: {e}") }
+fn read_sheet<T: Owned>(
+  path: Path,
+  parse: fn(Str) -> T fails sheets.SheetError | allocate.Refusal,
+) -> T {
+  text = io.read_text(path) catch e { fail Failure.unreadable(e.unquoted()) }
+  parse(text) catch sheets.SheetError(e) { fail Failure.invalid("{path.display()}: {e}") }
 }
 
 fn plan_files(options: Options) -> Text {
-  grants = read_sheet(options.grants, sheets.read_grants)
-  expenses = read_sheet(options.expenses, sheets.read_expenses)
-  plan = allocate.plan(grants, expenses) catch e { fail Failure.invalid("{e}") }
-  report.render(grants, expenses, plan)
+  grants = read_sheet(options.grants.path(), sheets.read_grants)
+  expenses = read_sheet(options.expenses.path(), sheets.read_expenses)
+  path = options.booked?.path()
+    else return report.render(grants, expenses, allocate.plan(grants, expenses))
+
+  // A mistake in the books comes first, even if the booked file can't be read.
+  allocate.check_books(grants, expenses)
+  booked = read_sheet(path, text => sheets.read_booked(text, grants, expenses))
+  close = allocate.plan_around(grants, expenses, booked) catch audit.BadShare(_) {
+    panic("the booked shares were checked as they were read")
+  }
+
+  report.render_close(grants, expenses, close)
 }
 
 fn complain(exit_code: u8, message: Str) -> u8 {
@@ -36,8 +52,9 @@ fn main() -> u8 {
   options = cli.read<Options>("allocate") catch e { return cli.report(e) }
   text = plan_files(options) catch failure {
     return match failure {
-      :invalid(message) => complain(1, message)
-      :unreadable(message) => complain(2, message)
+      allocate.Refusal(refusal) => complain(1, "{refusal}")
+      Failure.invalid(message) => complain(1, message)
+      Failure.unreadable(message) => complain(2, message)
     }
   }
 

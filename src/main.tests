@@ -83,3 +83,126 @@ test "an invisible character in an id doesn't get an expense paid twice" with sc
     expect refused.stderr.ends_with("E-105\" is listed twice\n")
   })
 }
+
+const flex_grants: Str = """
+  grant,total,start,end,category,cap
+  Flex,1000,2027-01-01,2027-06-30,Salaries,1000
+  Flex,,,,Rent,1000
+  Youth,1000,2027-01-01,2027-12-31,Salaries,1000
+
+  """
+
+const flex_expenses: Str = """
+  id,date,category,amount
+  E-1,2027-01-31,Salaries,1000
+  E-2,2027-02-01,Rent,1000
+
+  """
+
+const arts_grants: Str = """
+  grant,total,start,end,category,cap
+  Arts,2000,2027-01-01,2027-12-31,Rent,900
+  Arts,,,,Supplies,500
+
+  """
+
+const arts_expenses: Str = """
+  id,date,category,amount
+  E-1,2027-01-05,Rent,500
+  E-2,2027-02-05,Rent,700
+  E-3,2027-02-10,Supplies,120.50
+
+  """
+
+fn with_books(grants: Str, expenses: Str, scene: fn()) {
+  scenarios.run(main, autostart: false, files: [("g", grants), ("e", expenses)], scene)
+}
+
+test "a booked share is kept, and the report says what's new and what that costs" with scenarios {
+  expected = """
+    PLAN
+    Expense  Date        Category      Cost  Paid by     Share     New
+    E-1      2027-01-31  salaries  1,000.00  Flex       600.00    0.00
+    E-1      2027-01-31  salaries  1,000.00  Youth      400.00  400.00
+    E-2      2027-02-01  rent      1,000.00  Flex       400.00  400.00
+    Total                                             1,400.00  800.00
+
+    UNCOVERED COSTS
+    Expense  Date        Category      Cost  Uncovered  Why
+    E-2      2027-02-01  rent      1,000.00     600.00  its grants are at their caps or totals
+    Total                                       600.00
+
+    RETURNED TO FUNDERS
+    Grant  Ends         Granted     Spent  Returned
+    Flex   2027-06-30  1,000.00  1,000.00      0.00
+    Youth  2027-12-31  1,000.00    400.00    600.00
+    Total              2,000.00  1,400.00    600.00
+
+    COST OF BOOKED SHARES
+    A plan from nothing would return 600.00 less.
+
+    """
+  with_books(flex_grants, flex_expenses, () => {
+    write_file("b", "id,grant,amount\nE-1,Flex,600\n")
+    expect run_command("g e --booked b") == CommandResult { stdout: expected }
+  })
+}
+
+test "booked shares are shown in the plan's order and spelling" with scenarios {
+  expected = """
+    PLAN
+    Expense  Date        Category    Cost  Paid by     Share     New
+    E-1      2027-01-05  rent      500.00  Arts       300.00  300.00
+    E-2      2027-02-05  rent      700.00  Arts       600.00    0.00
+    E-3      2027-02-10  supplies  120.50  Arts       120.50  100.00
+    Total                                           1,020.50  400.00
+
+    UNCOVERED COSTS
+    Expense  Date        Category    Cost  Uncovered  Why
+    E-1      2027-01-05  rent      500.00     200.00  its grants are at their caps or totals
+    E-2      2027-02-05  rent      700.00     100.00  its grants are at their caps or totals
+    Total                                     300.00
+
+    RETURNED TO FUNDERS
+    Grant  Ends         Granted     Spent  Returned
+    Arts   2027-12-31  2,000.00  1,020.50    979.50
+    Total              2,000.00  1,020.50    979.50
+
+    COST OF BOOKED SHARES
+    None.
+
+    """
+  with_books(arts_grants, arts_expenses, () => {
+    write_file("b", "Grant,Amount,ID,memo\nARTS,$20.50,e-3,deposit\n arts ,600,E-2,\nArts,0,E-1,\n")
+    expect run_command("--booked b g e") == CommandResult { stdout: expected }
+  })
+}
+
+fn refusal(message: Str) -> CommandResult {
+  CommandResult { exit_code: 1, stderr: "allocate: {message}\n" }
+}
+
+test "the first bad booked row gives no plan, and exits with 1" with scenarios {
+  with_books(arts_grants, arts_expenses, () => {
+    write_file("b", "id,grant,amount\nE-1,Arts,480\nE-3,Arts,100\nE-2,Arts,437.25\n")
+    expect run_command("g e --booked b")
+      == refusal(`b: line 4: expense "E-2", grant "Arts": this passes the grant's cap by 17.25`)
+
+    write_file("b", "id,grant,amount\nE-1,Arts,100\ne-1,arts,100\nE-9,Arts,5\n")
+    expect run_command("g e --booked b") == refusal(
+      `b: line 3: expense "E-1", grant "Arts": the same expense and grant were already given`
+    )
+  })
+}
+
+test "an unreadable booked file exits with 2, unless the books have a mistake" with scenarios {
+  with_books(arts_grants, arts_expenses, () => {
+    expect run_command("g e --booked x")
+      == CommandResult { exit_code: 2, stderr: "allocate: x: no such file or folder\n" }
+
+    write_file("e", "{arts_expenses}E-1,2027-01-05,Rent,500\n")
+    write_file("b", "id,grant,amount\nE-9,Arts,5\n")
+    expect run_command("g e --booked x") == refusal(`the expense "E-1" is listed twice`)
+    expect run_command("g e --booked b") == refusal(`the expense "E-1" is listed twice`)
+  })
+}

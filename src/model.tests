@@ -122,7 +122,9 @@ test "around booked shares, returns the least that any plan does, with the same 
     (payers, costs) = less_booked(grants, expenses, booked)
     cents = costs.flat_map(cost => List.filled(cost.amount.units, cost))
     best = every_outcome(payers, cents).min_by(left => (left.sum(), left))
-    expect best == allocate.plan_around(grants, expenses, booked).plan.returned
+    close = allocate.plan_around(grants, expenses, booked)
+    expect best == close.plan.returned
+    expect close.cost == close.plan.returned.sum() - allocate.plan(grants, expenses).returned.sum()
   }
 }
 

@@ -1,6 +1,6 @@
 // Compares every row of the report with one that's worked out plainly, from the shares alone.
 import random
-import ./fixtures { cents_up_to, random_expenses, random_grants }
+import ./fixtures { cents_up_to, random_booked, random_expenses, random_grants }
 import ../allocate
 import ../audit
 import ../funding { Expense, Grant, Money, Share }
@@ -71,14 +71,21 @@ fn return_cells(granted: Money, spent: Money) -> Text {
   "{shown(granted)} {shown(spent)} {shown(granted - spent)}"
 }
 
+fn expected_balances(grants: [Grant], expenses: [Expense], shares: [Share]) -> List<Text> {
+  var rows: List<Text> = ["", "UNCOVERED COSTS"]
+  rows += expected_uncovered(grants, expenses, shares) + ["", "RETURNED TO FUNDERS"]
+  rows + expected_returns(grants, shares)
+}
+
+fn unpadded_lines(text: Str) -> List<Text> {
+  text.lines().map(line => line.words().list().join(" "))
+}
+
 fn expect_true_report(grants: [Grant], expenses: [Expense], plan: audit.Plan) {
   var expected: List<Text> = ["PLAN"]
-  expected += expected_shares(grants, expenses, plan.shares) + ["", "UNCOVERED COSTS"]
-  expected += expected_uncovered(grants, expenses, plan.shares) + ["", "RETURNED TO FUNDERS"]
-  expected += expected_returns(grants, plan.shares)
-
-  text = report.render(grants, expenses, plan)
-  expect text.lines().map(line => line.words().list().join(" ")) == expected
+  expected += expected_shares(grants, expenses, plan.shares)
+  expected += expected_balances(grants, expenses, plan.shares)
+  expect unpadded_lines(report.render(grants, expenses, plan)) == expected
 }
 
 // A few cents often meet a limit exactly, and large amounts have commas.
@@ -97,4 +104,36 @@ test "every row, reason and total is right, in the best plan and in a worse one"
 
   rng.shuffle(edit shares)
   expect_true_report(grants, expenses, try audit.check(grants, expenses, shares))
+}
+
+test "a close's report adds what's new to each row and the total, and ends with its cost" (
+  seed: u64,
+) {
+  var rng = random.new(seed)
+  most_cents = each(4, 300_000)
+  grants = random_grants(edit rng, rng.below(8), 2, 2 * most_cents)
+  expenses = random_expenses(edit rng, rng.below(12), 2, most_cents)
+  booked = random_booked(edit rng, grants, expenses)
+  close = allocate.plan_around(grants, expenses, booked)
+  shares = close.plan.shares
+  spent = sum_where(shares, _ => true)
+
+  var rows = expected_shares(grants, expenses, shares)
+  if not shares.is_empty() {
+    rows[0] += " New"
+    for at, share in shares {
+      was = sum_where(booked, one => one.expense == share.expense and one.grant == share.grant)
+      rows[at + 1] += " {shown(share.amount - was)}"
+    }
+
+    rows[rows.size - 1] += " {shown(spent - sum_where(booked, _ => true))}"
+  }
+
+  cost = sum_where(allocate.plan(grants, expenses).shares, _ => true) - spent
+  var expected: List<Text> = ["PLAN"]
+  expected += rows + expected_balances(grants, expenses, shares) + ["", "COST OF BOOKED SHARES"]
+  expected.push(
+    if cost == 0 { "None." } else { "A plan from nothing would return {shown(cost)} less." }
+  )
+  expect unpadded_lines(report.render_close(grants, expenses, close)) == expected
 }

@@ -25,6 +25,28 @@ pub fn render_close(grants: [Grant], expenses: [Expense], close: Close) -> Text 
   "{tables(grants, expenses, close.plan, close.new[..])}\nCOST OF BOOKED SHARES\n{cost}\n"
 }
 
+// Just the plan's rows, which `sheets.read_booked` reads at the next close. The close is audited as
+// in `render_close`.
+pub fn render_csv(grants: [Grant], expenses: [Expense], close: Close) -> Text {
+  _ = audited_balances(grants, expenses, close.plan) else panic("the plan doesn't pass the audit")
+  var text = "id,date,category,grant,amount,new\n"
+  for at, share in close.plan.shares {
+    expense = expenses[share.expense]
+    text.add("{csv_cell(expense.id)},{expense.date},{csv_cell(expense.category.name)},")
+    text.add("{csv_cell(grants[share.grant].name)},{share.amount},{close.new[at]}\n")
+  }
+
+  text
+}
+
+const needs_quotes = ascii_set(",\"\r\n")
+
+// csv.Writer won't do, since it also quotes a cell that starts with a byte-order mark.
+fn csv_cell(text: Str) -> Text {
+  if text.find_in(needs_quotes) is none { return text }
+  "\"{text.replace("\"", "\"\"")}\""
+}
+
 fn tables(grants: [Grant], expenses: [Expense], plan: Plan, new: [Amount]?) -> Text {
   left = audited_balances(grants, expenses, plan) else panic("the plan doesn't pass the audit")
   why = reasons.explain(grants, expenses, plan.shares, left)

@@ -73,3 +73,34 @@ test "totals are exact even when they're more than an amount can hold" {
       ["Total", "276,701,161,105,643,274.21", twice, "92,233,720,368,547,758.07"],
     ]
 }
+
+const csv_header: Str = "id,date,category,grant,amount,new\n"
+
+test "a CSV cell is quoted only if it has a comma, a quote or a line break" {
+  (name, cell) = each(
+    ("a, b", `"a, b"`),
+    (`5" pipe`, `"5"" pipe"`),
+    ("a\nb", "\"a\nb\""),
+    ("a\rb", "\"a\rb\""),
+    ("\u{feff}=a; b\t'", "\u{feff}=a; b\t'"),
+  )
+
+  grants = [grant(name, 9_000, (1, 9), [("Rent, Heat", 9_000)])]
+  expenses = [expense(name, 1, "Rent, Heat", 1_250)]
+  expect render_csv(grants, expenses, allocate.plan_around(grants, expenses, [share(0, 0, 0.50)]))
+    == "{csv_header}{cell},2027-01-01,\"rent, heat\",{cell},1250.00,1249.50\n"
+}
+
+test "the CSV of a plan with no shares is just its header" {
+  expect render_csv([], [], allocate.plan_around([], [], [])) == csv_header
+}
+
+test "a close that's for other books isn't shown or written" {
+  grants = [grant("Arts", 900, (1, 30), [("rent", 500)])]
+  close = allocate.plan_around(grants, [expense("E-1", 1, "rent", 100)], [share(0, 0, 1)])
+  other = [expense("E-1", 1, "rent", 99)]
+
+  sim.allow_panics(2)
+  expect tasks.isolated(() => render_close(grants, other, close)) fails _
+  expect tasks.isolated(() => render_csv(grants, other, close)) fails _
+}

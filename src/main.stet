@@ -1,9 +1,10 @@
-// allocate GRANTS EXPENSES [--booked FILE]
+// allocate GRANTS EXPENSES [--booked FILE] [--csv]
 import cli
 import io
 import system
 import ../allocate
 import ../audit
+import ../funding
 import ../report
 import ../sheets
 
@@ -12,6 +13,7 @@ data Options {
   grants: cli.File,    // CSV with the columns grant, total, start, end, category and cap
   expenses: cli.File,  // CSV with the columns id, date, category and amount
   booked: cli.File?,   // CSV with the columns id, grant and amount, of shares to keep
+  csv: Bool,           // print only the plan, as CSV that the next close can give to --booked
 }
 
 Options is cli.Cli {
@@ -31,16 +33,22 @@ fn read_sheet<T: Owned>(
 fn plan_files(options: Options) -> Text {
   grants = read_sheet(options.grants.path(), sheets.read_grants)
   expenses = read_sheet(options.expenses.path(), sheets.read_expenses)
-  path = options.booked?.path()
-    else return report.render(grants, expenses, allocate.plan(grants, expenses))
+  if options.booked is none and not options.csv {
+    return report.render(grants, expenses, allocate.plan(grants, expenses))
+  }
 
-  // A mistake in the books comes first, even if the booked file can't be read.
-  allocate.check_books(grants, expenses)
-  booked = read_sheet(path, text => sheets.read_booked(text, grants, expenses))
+  var booked = List<funding.Share>()
+  if options.booked?.path() is some(path) {
+    // A mistake in the books comes first, even if the booked file can't be read.
+    allocate.check_books(grants, expenses)
+    booked = read_sheet(path, text => sheets.read_booked(text, grants, expenses))
+  }
+
   close = allocate.plan_around(grants, expenses, booked) catch audit.BadShare(_) {
     panic("the booked shares were checked as they were read")
   }
 
+  if options.csv { return report.render_csv(grants, expenses, close) }
   report.render_close(grants, expenses, close)
 }
 

@@ -206,3 +206,44 @@ test "an unreadable booked file exits with 2, unless the books have a mistake" w
     expect run_command("g e --booked b") == refusal(`the expense "E-1" is listed twice`)
   })
 }
+
+test "one close's CSV is the next one's booked file" with scenarios {
+  grants = """
+    grant,total,start,end,category,cap
+    Youth,9000,2027-01-01,2027-12-31,Salaries,7500
+    "Smith, Jones Fund",4000,2027-01-01,2027-06-30,Salaries,3000
+    "Smith, Jones Fund",,,,Rent,4000
+
+    """
+  january = "id,date,category,amount\nE-1,2027-01-31,Salaries,5500\nE-2,2027-01-31,Catering,80\n"
+  first = """
+    id,date,category,grant,amount,new
+    E-1,2027-01-31,salaries,Youth,2500.00,2500.00
+    E-1,2027-01-31,salaries,"Smith, Jones Fund",3000.00,3000.00
+
+    """
+  second = """
+    id,date,category,grant,amount,new
+    E-1,2027-01-31,salaries,Youth,2500.00,0.00
+    E-1,2027-01-31,salaries,"Smith, Jones Fund",3000.00,0.00
+    E-3,2027-02-01,rent,"Smith, Jones Fund",1000.00,1000.00
+    E-4,2027-02-28,salaries,Youth,5000.00,5000.00
+
+    """
+  with_books(grants, january, () => {
+    expect run_command("g e --csv") == CommandResult { stdout: first }
+
+    write_file("b", first)
+    write_file("e", "{january}E-3,2027-02-01,Rent,2000\nE-4,2027-02-28,Salaries,5500\n")
+    expect run_command("--csv g e --booked b") == CommandResult { stdout: second }
+  })
+}
+
+test "a bad booked row gives no CSV either, not even its header" with scenarios {
+  with_books(flex_grants, flex_expenses, () => {
+    write_file("b", "id,grant,amount\nE-1,Flex,600\nE-1,Youth,400.01\n")
+    expect run_command("g e --booked b --csv") == refusal(
+      `b: line 3: expense "E-1", grant "Youth": this passes the expense's amount by 0.01`
+    )
+  })
+}

@@ -1,9 +1,12 @@
 // Names that a person reads as the same are the same, wherever they're compared.
 import random
-import ./fixtures { expense, grant, random_expenses, random_grants, respelled, share }
+import ./fixtures {
+  expense, grant, random_booked, random_expenses, random_grants, respelled, share,
+}
 import ../allocate
 import ../audit
 import ../funding { Amount, Expense, Grant, Money }
+import ../report
 import ../sheets
 
 // A person can tell each of these from all the others.
@@ -108,4 +111,46 @@ test "the order and the spelling of a file's rows have no effect on who pays" (s
   expenses = random_expenses(edit rng, 20, 3, 40)
   shares = shares_from_file(edit rng, grants, expenses)
   expect shares_from_file(edit rng, grants, expenses) == shares
+}
+
+test "a booked row finds its expense and its grant however it spells them" (seed: u64) {
+  var rng = random.new(seed)
+  grants = names.map(name => grant(respelled(edit rng, name), 1, (1, 1), [("rent", 1)]))
+  expenses = names.map(name => expense(respelled(edit rng, name), 1, "rent", 1))
+  var text = "id,grant,amount\n"
+  for at, name in names {
+    text.add("{cell(edit rng, name)},{cell(edit rng, names[9 - at])},1\n")
+  }
+
+  expect sheets.read_booked(text, grants, expenses)
+    == List.filled_by(10, at => share(at, 9 - at, 1))
+}
+
+fn expect_csv_reads_back(grants: [Grant], expenses: [Expense], close: allocate.Close) {
+  booked = sheets.read_booked(report.render_csv(grants, expenses, close), grants, expenses)
+  again = allocate.plan_around(grants, expenses, booked)
+  expect booked == close.plan.shares and again.plan == close.plan and again.cost == close.cost
+  expect again.new.all(amount => amount == 0)
+}
+
+test "a plan's CSV, given back as booked, gives the same shares with nothing new" (seed: u64) {
+  var rng = random.new(seed)
+  most_cents = each(4, 300_000, allocate.max_sum.units / 40)
+  var grants = random_grants(edit rng, rng.below(8), 3, 3 * most_cents)
+  var expenses = random_expenses(edit rng, rng.below(20), 3, most_cents)
+  for edit one in grants { one.name = respelled(edit rng, "{one.name}, café") }
+  for edit one in expenses { one.id = respelled(edit rng, "\"{one.id}\"") }
+
+  booked = random_booked(edit rng, grants, expenses)
+  expect_csv_reads_back(grants, expenses, allocate.plan_around(grants, expenses, booked))
+}
+
+test "a plan's CSV reads back whatever a caller's id, name and category are" (
+  id: Text,
+  name: Text,
+  category: Text,
+) {
+  grants = [grant(each(name, ""), 9, (1, 1), [(category, 9)])]
+  expenses = [expense(each(id, " "), 1, category, 5)]
+  expect_csv_reads_back(grants, expenses, allocate.plan_around(grants, expenses, []))
 }

@@ -57,7 +57,8 @@ fn complain(exit_code: u8, message: Str) -> u8 {
 }
 
 fn main() -> u8 {
-  options = cli.read<Options>("allocate") catch e { return cli.report(e) }
+  // If a second --booked replaced the first, the first file's shares would be free to move.
+  options = cli.read<Options>("allocate", reject_repeats: true) catch e { return cli.report(e) }
   text = plan_files(options) catch failure {
     return match failure {
       allocate.Refusal(refusal) => complain(1, "{refusal}")

@@ -247,3 +247,14 @@ test "a bad booked row gives no CSV either, not even its header" with scenarios 
     )
   })
 }
+
+test "a second booked file is refused, and doesn't replace the first" with scenarios {
+  with_books(flex_grants, flex_expenses, () => {
+    write_file("a", "id,grant,amount\nE-1,Flex,600\n")
+    write_file("b", "id,grant,amount\n")
+    refused = run_command("g e --booked a --booked b")
+    expect refused.exit_code == 2
+      and refused.stdout == ""
+      and refused.stderr.contains("given twice")
+  })
+}

@@ -5,6 +5,7 @@ import ./audit { BadShare, Plan }
 import ./funding { Amount, Expense, Grant, Money, Share }
 import ./src/ledger
 import ./src/limits
+import ./src/remainder
 import ./src/search
 
 // Sums are kept as cents in an Int, which holds a little more than this.
@@ -96,10 +97,45 @@ pub fn plan(grants: [Grant], expenses: [Expense]) -> Plan fails Refusal {
 // expenses keep their full amounts. A mistake in those comes first, and then the first bad share.
 pub fn plan_around(grants: [Grant], expenses: [Expense], booked: [Share]) -> Close
     fails Refusal | BadShare {
+  // Every booked share is in the plan, for at least its booked amount.
+  claim if succeeds { funding.keeps_booked(result.plan.shares, booked) }
+
+  // Booked and new together keep every rule, and the balances are exactly what they leave.
+  claim if succeeds {
+    funding.is_allowed(grants, expenses, result.plan.shares)
+      and funding.pays_no_id_twice(expenses, result.plan.shares)
+      and audit.adds_up(grants, expenses, result.plan)
+  }
+
+  // No other plan that keeps the booked shares returns less.
+  claim if succeeds {
+    every other: List<Share> {
+      if funding.is_allowed(grants, expenses, other) and funding.keeps_booked(other, booked) {
+        cents_in(result.plan.returned) <= funding.unspent(grants, other)
+      }
+    }
+  }
+
+  // There's one share for each expense and grant, and what's new is the part that wasn't booked.
+  claim if succeeds { ledger.is_itemized(result.plan.shares, result.new, booked) }
+
+  // The cost is exactly how much less the best plan from nothing returns.
+  claim if succeeds {
+    is_least_unspent(grants, expenses, cents_in(result.plan.returned) - result.cost.units)
+  }
+
+  // It refuses only the books that `plan` does, and then the first bad share, for a true reason.
+  claim succeeds
+    == (can_be_planned(grants, expenses) and funding.can_be_booked(grants, expenses, booked))
+
+  claim if fails BadShare { at, mistake } {
+    can_be_planned(grants, expenses) and ledger.is_first_bad(grants, expenses, booked, at, mistake)
+  }
+
   check_books(grants, expenses)
   before = ledger.check(grants, expenses, booked)
 
-  (open_grants, open_expenses) = ledger.remainder(grants, expenses, before)
+  (open_grants, open_expenses) = remainder.books(grants, expenses, before)
   proposal = search.propose(open_grants, open_expenses)
   (shares, new) = ledger.combine(booked, proposal.shares)
   left = audit.balances(grants, expenses, shares) catch _ { panic("the search broke a rule") }
@@ -108,10 +144,16 @@ pub fn plan_around(grants: [Grant], expenses: [Expense], booked: [Share]) -> Clo
     panic("the search didn't show that its plan is the best")
   }
 
-  // With nothing booked, this is the plan from nothing, and there's no need to search again.
-  best = if booked.is_empty() { spent } else { cents_paid(plan(grants, expenses).shares) }
   checked = Plan { shares, uncovered: left.uncovered, returned: left.returned }
-  Close { plan: checked, new, cost: Money.units(best - spent) }
+  proof audit.returned_is_unspent(grants, expenses, checked)
+  proof remainder.ceiling_holds(grants, expenses, booked, open_grants, open_expenses, spent)
+
+  // With nothing booked, this is the plan from nothing, and there's no need to search again.
+  if booked.is_empty() { return Close { plan: checked, new, cost: 0 } }
+
+  fresh = plan(grants, expenses)
+  proof audit.returned_is_unspent(grants, expenses, fresh)
+  Close { plan: checked, new, cost: Money.units(cents_paid(fresh.shares) - spent) }
 }
 
 // Refuses just the grants and expenses that `plan` does, without making a plan.
@@ -135,6 +177,16 @@ pub spec fn can_be_planned(grants: [Grant], expenses: [Expense]) -> Bool {
   funding.lists_nothing_twice(grants, expenses)
     and grants.sum(grant => grant.total.units) <= max_sum.units
     and expenses.sum(expense => expense.amount.units) <= max_sum.units
+}
+
+// Whether some shares that keep the rules send back this many cents, and none send back fewer.
+spec fn is_least_unspent(grants: [Grant], expenses: [Expense], cents: Int) -> Bool {
+  (any best: List<Share> {
+    funding.is_allowed(grants, expenses, best) and funding.unspent(grants, best) == cents
+  })
+    and every other: List<Share> {
+      if funding.is_allowed(grants, expenses, other) { cents <= funding.unspent(grants, other) }
+    }
 }
 
 fn cents_paid(shares: [Share]) -> Int { shares.sum(share => share.amount.units) }

@@ -221,10 +221,11 @@ spec fn is_room(
   room: [Map<Category, Amount>],
 ) -> Bool {
   room.size == grants.size and every at, grant in grants {
-    every category, cap in grant.caps {
-      room[at].get(category) is some(left)
-        and left.units == cap.units - funding.paid_in(expenses, shares, at, category)
-    }
+    (every category, _ in room[at] { grant.caps.has(category) })
+      and every category, cap in grant.caps {
+        room[at].get(category) is some(left)
+          and left.units == cap.units - funding.paid_in(expenses, shares, at, category)
+      }
   }
 }
 

@@ -1,5 +1,4 @@
-// Shares that are already booked: checks them, takes them out of the books, and adds new ones to
-// them.
+// Checks the shares that are already booked, and adds new ones to them.
 import ../audit { BadShare, Balances }
 import ../funding { Amount, Expense, Grant, Share }
 
@@ -32,43 +31,70 @@ pub spec fn is_first_bad(
 }
 
 fn find_repeat(shares: [Share]) -> Size? {
+  claim funding.has_no_pair_twice(shares[..result else shares.size])
+  claim if result is some(at) {
+    at < shares.size and any other in shares[..at] { funding.is_same_pair(other, shares[at]) }
+  }
+
   var seen = Set<Pair>()
   for at, share in shares {
+    invariant funding.has_no_pair_twice(shares[..at])
+    invariant every other in shares[..at] { seen.has((other.expense, other.grant)) }
+    invariant every pair in seen {
+      any other in shares[..at] { (other.expense, other.grant) == pair }
+    }
+
     if not seen.add((share.expense, share.grant)) { return at }
   }
 
   none
 }
 
-// The same books, with only the totals, caps and costs that are left.
-pub fn remainder(
-  grants: [Grant],
-  expenses: [Expense],
-  left: Balances,
-) -> (List<Grant>, List<Expense>) {
-  (
-    List.filled_by(grants.size, at => {
-      Grant { ..grants[at], total: left.returned[at], caps: left.room[at] }
-    }),
-    List.filled_by(expenses.size, at => Expense { ..expenses[at], amount: left.uncovered[at] }),
-  )
-}
-
 // Returns one share for each expense and grant, in a plan's order, and the part of each that's new.
 pub fn combine(booked: [Share], added: [Share]) -> (List<Share>, List<Amount>) {
+  claim funding.keeps_booked(result.0, booked) and is_itemized(result.0, result.1, booked)
+
   whole = by_pair(booked + added)
   new = by_pair(added)
   pairs = whole.keys().sorted()
-  (
-    pairs.map(pair => Share { expense: pair.0, grant: pair.1, amount: whole[pair] }),
-    pairs.map(pair => new.get(pair) else 0),
-  )
+  shares = pairs.map(pair => Share { expense: pair.0, grant: pair.1, amount: whole[pair] })
+  prove every kept in booked {
+    funding.paid_on(shares, kept.expense, kept.grant) >= kept.amount.units
+  } by {
+    counts_in_full(booked, kept)
+    if whole.get((kept.expense, kept.grant)) is some(amount) {
+      prove pairs.has((kept.expense, kept.grant))
+      counts_in_full(shares, Share { ..kept, amount })
+    }
+  }
+
+  (shares, pairs.map(pair => new.get(pair) else 0))
+}
+
+pub proof fn counts_in_full(shares: [Share], share: Share) {
+  require shares.has(share)
+  claim funding.paid_on(shares, share.expense, share.grant) >= share.amount.units
+}
+
+// Whether each expense and grant has at most one share, and `new` has the part that wasn't booked.
+pub spec fn is_itemized(shares: [Share], new: [Amount], booked: [Share]) -> Bool {
+  funding.has_no_pair_twice(shares) and new.size == shares.size and every at, share in shares {
+    new[at].units == share.amount.units - funding.paid_on(booked, share.expense, share.grant)
+  }
 }
 
 // Leaves out the pairs for which nothing is paid.
 fn by_pair(shares: [Share]) -> Map<Pair, Amount> {
+  claim every pair: Pair {
+    (result.get(pair)?.units else 0) == funding.paid_on(shares, pair.0, pair.1)
+  }
+
   var amounts = Map<Pair, Amount>()
-  for share in shares {
+  for at, share in shares {
+    invariant every pair: Pair {
+      (amounts.get(pair)?.units else 0) == funding.paid_on(shares[..at], pair.0, pair.1)
+    }
+
     if share.amount > 0 {
       amounts.get_or_insert((share.expense, share.grant), 0) += share.amount
     }

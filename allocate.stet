@@ -191,6 +191,32 @@ spec fn is_least_unspent(grants: [Grant], expenses: [Expense], cents: Int) -> Bo
 
 fn cents_paid(shares: [Share]) -> Int { shares.sum(share => share.amount.units) }
 
+// A close's shares, given back as booked, are accepted, and give the same shares with nothing new.
+// This is only here to be proved.
+fn is_settled(grants: [Grant], expenses: [Expense], booked: [Share]) -> ProofOnly<Bool> {
+  claim if succeeds { result }
+
+  first = plan_around(grants, expenses, booked).plan
+  shares = first.shares
+  proof audit.returned_is_unspent(grants, expenses, first)
+  again = plan_around(grants, expenses, shares) catch _ { return proof_only(false) }
+  proof remainder.only_adds(grants, expenses, shares, again.plan.shares)
+  prove funding.keeps_booked(again.plan.shares, booked)
+  prove every share in again.plan.shares {
+    funding.paid_on(again.plan.shares, share.expense, share.grant) >= share.amount.units
+  } by {
+    ledger.counts_in_full(again.plan.shares, share)
+  }
+
+  proof audit.returned_is_unspent(grants, expenses, again.plan)
+  proof_only(
+    (every amount in again.new { amount == 0 }) and every expense: Int,
+    grant: Int {
+      funding.paid_on(again.plan.shares, expense, grant) == funding.paid_on(shares, expense, grant)
+    },
+  )
+}
+
 // If there were room, the same shares and one more cent would be a better plan.
 proof fn best_leaves_no_room(grants: [Grant], expenses: [Expense], shares: [Share]) {
   require funding.is_allowed(grants, expenses, shares)

@@ -65,6 +65,19 @@ pub proof fn ceiling_holds(
   }
 }
 
+// Shares that keep the booked ones add to each no more than they add in all.
+pub proof fn only_adds(grants: [Grant], expenses: [Expense], booked: [Share], shares: [Share]) {
+  require funding.pays_only_eligible_costs(grants, expenses, shares)
+  require funding.has_no_pair_twice(booked), funding.keeps_booked(shares, booked)
+  claim every expense: Int, grant: Int {
+    0
+      <= funding.paid_on(shares, expense, grant) - funding.paid_on(booked, expense, grant)
+      <= funding.paid(shares) - funding.paid(booked)
+  }
+
+  less_all_subtracts(grants, expenses, shares, booked)
+}
+
 proof fn rest_is_allowed(
   grants: [Grant],
   expenses: [Expense],

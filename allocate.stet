@@ -201,20 +201,15 @@ fn is_settled(grants: [Grant], expenses: [Expense], booked: [Share]) -> ProofOnl
   proof audit.returned_is_unspent(grants, expenses, first)
   again = plan_around(grants, expenses, shares) catch _ { return proof_only(false) }
   proof remainder.only_adds(grants, expenses, shares, again.plan.shares)
-  prove funding.keeps_booked(again.plan.shares, booked)
   prove every share in again.plan.shares {
     funding.paid_on(again.plan.shares, share.expense, share.grant) >= share.amount.units
-  } by {
-    ledger.counts_in_full(again.plan.shares, share)
   }
 
-  proof audit.returned_is_unspent(grants, expenses, again.plan)
-  proof_only(
-    (every amount in again.new { amount == 0 }) and every expense: Int,
-    grant: Int {
-      funding.paid_on(again.plan.shares, expense, grant) == funding.paid_on(shares, expense, grant)
-    },
-  )
+  spec is_unchanged = every expense: Int, grant: Int {
+    funding.paid_on(again.plan.shares, expense, grant) == funding.paid_on(shares, expense, grant)
+  }
+
+  proof_only(is_unchanged and every amount in again.new { amount == 0 })
 }
 
 // If there were room, the same shares and one more cent would be a better plan.

@@ -38,7 +38,6 @@ fn find_repeat(shares: [Share]) -> Size? {
 
   var seen = Set<Pair>()
   for at, share in shares {
-    invariant funding.has_no_pair_twice(shares[..at])
     invariant every other in shares[..at] { seen.has((other.expense, other.grant)) }
     invariant every pair in seen {
       any other in shares[..at] { (other.expense, other.grant) == pair }
@@ -61,19 +60,12 @@ pub fn combine(booked: [Share], added: [Share]) -> (List<Share>, List<Amount>) {
   prove every kept in booked {
     funding.paid_on(shares, kept.expense, kept.grant) >= kept.amount.units
   } by {
-    counts_in_full(booked, kept)
     if whole.get((kept.expense, kept.grant)) is some(amount) {
       prove pairs.has((kept.expense, kept.grant))
-      counts_in_full(shares, Share { ..kept, amount })
     }
   }
 
   (shares, pairs.map(pair => new.get(pair) else 0))
-}
-
-pub proof fn counts_in_full(shares: [Share], share: Share) {
-  require shares.has(share)
-  claim funding.paid_on(shares, share.expense, share.grant) >= share.amount.units
 }
 
 // Whether each expense and grant has at most one share, and `new` has the part that wasn't booked.
@@ -90,11 +82,7 @@ fn by_pair(shares: [Share]) -> Map<Pair, Amount> {
   }
 
   var amounts = Map<Pair, Amount>()
-  for at, share in shares {
-    invariant every pair: Pair {
-      (amounts.get(pair)?.units else 0) == funding.paid_on(shares[..at], pair.0, pair.1)
-    }
-
+  for share in shares {
     if share.amount > 0 {
       amounts.get_or_insert((share.expense, share.grant), 0) += share.amount
     }

@@ -34,18 +34,20 @@ None.
 - A file that isn't UTF-8 counts as one that can't be read, so the command exits with 2.
 - The first mistake in a file stops the command, with no plan printed.
 - `report.render` panics on a plan that `audit.check` wouldn't give for those grants and expenses.
+  So do `render_close` and `render_csv`.
 - Among costs of one category and day, the first by id is covered first.
 - The number of split expenses isn't guaranteed to be the fewest.
 - In a tie, ids and names are compared character by character, so E-10 comes before E-9. In an
   expense's id, capitals come before small letters. In a grant's name, case has no effect.
 - A booked row is refused if it names an unknown expense or grant, repeats an earlier row's expense
   and grant, is outside the grant's categories or dates, or with the rows above it passes the
-  expense's amount, the cap or the total. If several of those apply, the first is the one that's named.
+  expense's amount, the cap or the total. If several of those apply, the first is named.
 - A booked row of zero is checked like any other, so a later row can repeat it. It books nothing.
 - Mistakes in the grants or expenses, even a repeated id, come before anything about the booked file.
   Then comes its first bad row, whether that breaks a rule or can't be read as a row.
 - A booked file needs its header, even with no rows. An empty one is refused, since it may have been
   overwritten by mistake.
+- An option that's given twice exits with 2, so a second `--booked` never replaces the first.
 - What the booked shares leave is shared out by the same tie rules as a plan from nothing.
 - `--csv` writes ids and names exactly as they are, so that they match at the next close. Unlike the
   report, it keeps control characters, and it doesn't escape a cell that starts with `=`.

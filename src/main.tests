@@ -3,6 +3,7 @@ import server/scenarios { CommandResult, run_command, write_file }
 
 const example_grants: Str = embed "../example/grants.csv"
 const example_expenses: Str = embed "../example/expenses.csv"
+const example_january: Str = embed "../example/january.csv"
 const example_plan: Str = embed "../example/plan.txt"
 
 fn with_example(scene: fn()) {
@@ -256,5 +257,22 @@ test "a second booked file is refused, and doesn't replace the first" with scena
     expect refused.exit_code == 2
       and refused.stdout == ""
       and refused.stderr.contains("given twice")
+  })
+}
+
+test "the example's two closes go as README.md shows" with scenarios {
+  second = """
+    id,date,category,grant,amount,new
+    E-101,2027-01-31,salaries,Community Fund,5500.00,0.00
+    E-102,2027-02-01,rent,Community Fund,4500.00,4500.00
+    E-103,2027-02-28,salaries,Youth Trust,5500.00,5500.00
+    E-105,2027-03-15,supplies,Youth Trust,412.80,412.80
+
+    """
+  with_example(() => {
+    write_file("j", example_january)
+    write_file("b", run_command("g j --csv").stdout)
+    expect run_command("g e --booked b --csv") == CommandResult { stdout: second }
+    expect run_command("g e --booked b").stdout.ends_with("would return 2,000.00 less.\n")
   })
 }

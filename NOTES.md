@@ -47,7 +47,7 @@ None.
   Then comes its first bad row, whether that breaks a rule or can't be read as a row.
 - A booked file needs its header, even with no rows. An empty one is refused, since it may have been
   overwritten by mistake.
-- An option that's given twice exits with 2, so a second `--booked` never replaces the first.
+- A second `--booked` exits with 2, and never replaces the first.
 - What the booked shares leave is shared out by the same tie rules as a plan from nothing.
 - `--csv` writes ids and names exactly as they are, so that they match at the next close. Unlike the
   report, it keeps control characters, and it doesn't escape a cell that starts with `=`.

@@ -16,6 +16,10 @@ None.
    new shares together.
 9. A plan's CSV, given back as booked with the same grants and expenses, gives the same shares with
    nothing new.
+10. Each refund comes off the expense that it names, to the cent, and off no other. The rules above
+    go by what's left of the expense.
+11. The order of the rows has no effect on who pays for what.
+12. A file with no `refund_of` column is planned at just the amounts that it gives.
 
 ## Other rules
 - Expense ids and grant names count as the same if they differ only in case, in invisible characters,
@@ -28,11 +32,21 @@ None.
   on its total or dates.
 - An amount is never rounded. One with more than two decimal places, a decimal comma or an exponent
   is refused. Zero is allowed. All amounts are taken to be in one currency.
-- A negative amount is refused, because ignoring a refund would let a grant pay for money that came
-  back. Subtract a refund from its expense first.
+- A negative amount is refused unless its row has a `refund_of`, because ignoring a refund would let
+  a grant pay for money that came back. So is `-0`. A `refund_of` that has only spaces or invisible
+  characters is blank.
+- A refund's amount has one minus sign or one pair of parentheses, outside any `$`. So `$-5`, `5-`
+  and `(-5)` are refused.
+- A refund is refused if another row has its id, so one that's pasted twice never comes off twice.
+  It's also refused if two expenses have the id that it names.
+- A refund's date has to be a date, but may be before its expense's. A refund of zero is checked like
+  any other.
+- A refund never reduces a booked share. If it leaves less of an expense than is booked, the booked
+  row is refused, with the excess. A booked row can't name a refund.
 - Dates are written as 2027-03-31, and no other form is guessed at.
 - A file that isn't UTF-8 counts as one that can't be read, so the command exits with 2.
-- The first mistake in a file stops the command, with no plan printed.
+- One mistake in a file stops the command, with no plan printed. Every row of the expenses is read
+  before any refund is matched, so the mistake that's named there may not be the first.
 - `report.render` panics on a plan that `audit.check` wouldn't give for those grants and expenses.
   So do `render_close` and `render_csv`.
 - Among costs of one category and day, the first by id is covered first.

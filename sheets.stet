@@ -9,6 +9,7 @@ import ./audit { Mistake }
 import ./funding { Amount, Category, Expense, Grant, Money, Share }
 import ./src/ledger
 import ./src/names
+import ./src/refunds { Refund }
 
 pub data SheetError { line: Int, message: Text }
 
@@ -40,19 +41,24 @@ pub fn read_grants(text: Str) -> List<Grant> fails SheetError {
   grants.values()
 }
 
-// Reads the columns id, date, category and amount.
+// Reads the columns id, date, category and amount, and refund_of if it's there. A row with an
+// expense's id in that is a refund. It comes off that expense's amount, and isn't in the list.
 pub fn read_expenses(text: Str) -> List<Expense> fails SheetError {
-  var expenses = List<Expense>()
+  var expenses = List<Expense>(), listed = List<Refund>(), lines = List<Int>()
   each_row(text, ["id", "date", "category", "amount"], row => {
-    expenses.push(Expense {
-      id: row.required("id"),
-      date: row.date("date"),
-      category: row.category(),
-      amount: row.amount("amount"),
-    })
+    if row.is_refund() {
+      listed.push(row.refund())
+      lines.push(row.reader.line)
+    } else {
+      expenses.push(row.expense())
+    }
   })
 
-  expenses
+  refunds.take_off(expenses, listed) catch bad {
+    refund = listed[bad.at]
+    message = "refund \"{refund.id}\" of \"{refund.expense_id}\": {bad.mistake}"
+    fail SheetError { line: lines[bad.at], message }
+  }
 }
 
 // Reads the columns id, grant and amount, as shares that `allocate.plan_around` accepts for these
@@ -132,6 +138,36 @@ fn Row.check_same_terms(self, grant: Grant) {
   }
 }
 
+// A cell with only invisible characters looks blank, so it names no expense.
+fn Row.is_refund(self) -> Bool {
+  @reader.get("refund_of") is some(id) and not id.is_empty() and not names.key(id).is_empty()
+}
+
+fn Row.expense(self) -> Expense {
+  // This comes first, since a refund that lacks its refund_of may well lack a category too.
+  if is_negative(@cell("amount")) {
+    fail @error("amount can't be negative, unless refund_of has the id of the expense it refunds")
+  }
+
+  Expense {
+    id: @required("id"),
+    date: @date("date"),
+    category: @category(),
+    amount: @amount("amount"),
+  }
+}
+
+fn Row.refund(self) -> Refund {
+  id = @required("id")
+  _ = @date("date")
+  text = @required("amount")
+  amount = parse_amount(without_sign(text))
+    else fail @error("amount \"{text}\" isn't an amount such as -1250.00")
+
+  if amount > 0 and not is_negative(text) { fail @error("a refund's amount can't be above zero") }
+  Refund { id, expense_id: @cell("refund_of"), amount }
+}
+
 fn Row.share(self, expense_at: Map<Text, Size>, grant_at: Map<Text, Size>) -> Share {
   Share {
     expense: @position("id", expense_at, :unknown_expense),
@@ -156,7 +192,7 @@ fn Row.date(self, column: Str) -> time.Date {
 
 fn Row.amount(self, column: Str) -> Amount {
   text = @required(column)
-  if text.starts_with("-") or text.starts_with("(") { fail @error("{column} can't be negative") }
+  if is_negative(text) { fail @error("{column} can't be negative") }
   parse_amount(text) else fail @error("{column} \"{text}\" isn't an amount such as 1250.00")
 }
 
@@ -172,6 +208,13 @@ fn Row.cell(self, column: Str) -> Str {
 }
 
 fn Row.error(self, message: Str) -> SheetError { SheetError { line: @reader.line, message } }
+
+fn is_negative(text: Str) -> Bool { text.starts_with("-") or text.starts_with("(") }
+
+// Takes off one minus sign, or one pair of parentheses.
+fn without_sign(text: Str) -> Str {
+  text.strip_prefix("(")?.strip_suffix(")") else text.trim_prefix("-")
+}
 
 // Reads 1250, 1250.5 or $1,250.50. Money.read alone would accept too much: 1.200 may mean twelve
 // hundred, and 1.2E+11 is a number that a spreadsheet has rounded.

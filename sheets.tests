@@ -4,6 +4,11 @@ import ./src/fixtures { expense, grant, random_expenses, random_grants, share }
 const grant_header: Str = "grant,total,start,end,category,cap\n"
 const arts_row: Str = "Arts,100,2027-01-01,2027-01-31,Rent,60\n"
 const expense_header: Str = "id,date,category,amount\n"
+const refund_header: Str = "id,date,category,amount,refund_of\n"
+const rent_row: Str = "E-1,2027-01-05,Rent,2000,\n"
+
+const needs_refund_of: Str =
+  "amount can't be negative, unless refund_of has the id of the expense it refunds"
 
 fn grants_error(rows: Str) -> Text {
   _ = read_grants("{grant_header}{rows}") catch e { return "{e}" }
@@ -49,7 +54,7 @@ test "expenses are read as a spreadsheet saves them" {
 test "a bad expense is refused, with its line" {
   expect expenses_error("a,2027-02-30,rent,1")
     == `line 2: date "2027-02-30" isn't a date such as 2027-03-31`
-  expect expenses_error("\na,2027-02-01,rent,-1") == "line 3: amount can't be negative"
+  expect expenses_error("\na,2027-02-01,rent,-1") == "line 3: {needs_refund_of}"
   expect expenses_error("a,2027-02-01,rent,1.005")
     == `line 2: amount "1.005" isn't an amount such as 1250.00`
   expect expenses_error(",2027-02-01,rent,1") == "line 2: id is blank"
@@ -67,11 +72,80 @@ test "a date in any other form isn't guessed at" {
     == "line 2: date \"{date}\" isn't a date such as 2027-03-31"
 }
 
-test "a refund is refused, however it's written" {
+test "a refund is refused in a file with no refund_of, however it's written" {
   expect expenses_error("a,2027-02-01,rent,{each("-$5.00", "(5.00)")}")
-    == "line 2: amount can't be negative"
+    == "line 2: {needs_refund_of}"
   expect expenses_error("a,2027-02-01,rent,5.00-")
     == `line 2: amount "5.00-" isn't an amount such as 1250.00`
+}
+
+// The rows come after an expense of 2,000.00, which is on line 2.
+fn refunds_error(rows: Str) -> Text {
+  _ = read_expenses("{refund_header}{rent_row}{rows}") catch e { return "{e}" }
+  "accepted"
+}
+
+test "a refund's amount comes after a minus sign or in parentheses, unless it's zero" {
+  (cell, left) = each(
+    ("-120", Money.units(1_880_00)),
+    (" -$120.5 ", Money.units(1_879_50)),
+    (`"(1,250.00)"`, Money.units(750_00)),
+    (`"($2,000)"`, Money.units(0)),
+    ("0", Money.units(2_000_00)),
+    ("-0.00", Money.units(2_000_00)),
+    ("($0)", Money.units(2_000_00)),
+  )
+
+  expect read_expenses("{refund_header}{rent_row}R-1,2027-01-06,,{cell},E-1")
+    == [expense("E-1", 5, "rent", left)]
+}
+
+test "a refund's amount that could be misread is refused" {
+  cell = each("-", "()", "(5", "(50", "5)", "5-", "--5", "(-5)", "-(5)", "((5))", "$-5", "-1.005")
+  expect refunds_error("R-1,2027-01-06,,{cell},E-1")
+    == "line 3: amount \"{cell}\" isn't an amount such as -1250.00"
+}
+
+test "a bad refund is refused with its line and what's wrong" {
+  (rows, expected) = each(
+    (",2027-01-06,,-1,E-1", "line 3: id is blank"),
+    ("R-1,,,-1,E-1", "line 3: date is blank"),
+    ("R-1,soon,,-1,E-1", `line 3: date "soon" isn't a date such as 2027-03-31`),
+    ("R-1,2027-01-06,,,E-1", "line 3: amount is blank"),
+    ("R-1,2027-01-06,,0.01,E-1", "line 3: a refund's amount can't be above zero"),
+    ("R-1,2027-01-06,,0,E-9", `line 3: refund "R-1" of "E-9": there's no such expense`),
+    (
+      "R-1,2027-01-06,,-1,R-2\nR-2,2027-01-06,,-1,E-1",
+      `line 3: refund "R-1" of "R-2": that's a refund, and not an expense`,
+    ),
+    (
+      "R-1,2027-01-06,,-1,E-1\nR-1,2027-01-06,,-1,E-1",
+      `line 4: refund "R-1" of "E-1": another row has this refund's id`,
+    ),
+    (
+      "R-1,2027-01-06,,-1,E-1\n{rent_row}",
+      `line 3: refund "R-1" of "E-1": that expense is listed twice`,
+    ),
+    (
+      "R-1,2027-01-09,,-1500,E-1\n\n,,,,\nR-2,2027-01-06,,-1750.25,e-1\nR-3,2027-01-06,,-1,E-1",
+      `line 6: refund "R-2" of "e-1": this passes the expense's amount by 1,250.25`,
+    ),
+  )
+
+  expect refunds_error(rows) == expected
+}
+
+test "a row whose refund_of looks blank is an expense, and can't be negative" {
+  blank = each("", " ", "\u{a0}", "\u{200b}")
+  expect read_expenses("{refund_header}E-1,2027-01-05,Rent,20,{blank}")
+    == [expense("E-1", 5, "rent", 20)]
+  expect refunds_error("R-1,2027-01-06,{each("Rent", "")},{each("-5", "(5)", "-0")},{blank}")
+    == "line 3: {needs_refund_of}"
+}
+
+test "a negative grant is refused with no mention of refunds" {
+  expect grants_error("Arts,-1,2027-01-01,2027-01-31,Rent,1") == "line 2: total can't be negative"
+  expect grants_error("Arts,1,2027-01-01,2027-01-31,Rent,(1)") == "line 2: cap can't be negative"
 }
 
 test "a grant that's pasted twice is refused, and its caps aren't added up" {
@@ -179,6 +253,7 @@ test "no cell makes a reader panic" (cell: Text, column: u8) {
   cells[column % 6] = cell
   _ = grants_error(cells.join(","))
   _ = expenses_error([cells[0], cells[3], cells[4], cells[5]].join(","))
+  _ = refunds_error([cells[0], cells[3], cells[4], "-{cells[5]}", "E-{cells[1]}"].join(","))
   _ = booked_error([cells[4], cells[0], cells[5]].join(","))
 }
 

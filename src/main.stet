@@ -11,7 +11,7 @@ import ../sheets
 // Plans which grant pays for each expense, so that the least money goes back unspent.
 data Options {
   grants: cli.File,    // CSV with the columns grant, total, start, end, category and cap
-  expenses: cli.File,  // CSV with the columns id, date, category and amount
+  expenses: cli.File,  // CSV with the columns id, date, category, amount and maybe refund_of
   booked: cli.File?,   // CSV with the columns id, grant and amount, of shares to keep
   csv: Bool,           // print only the plan, as CSV that the next close can give to --booked
 }

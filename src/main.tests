@@ -276,3 +276,154 @@ test "the example's two closes go as README.md shows" with scenarios {
     expect run_command("g e --booked b").stdout.ends_with("would return 2,000.00 less.\n")
   })
 }
+
+const rent_grant: Str = """
+  grant,total,start,end,category,cap
+  Arts,900.00,2027-01-01,2027-06-30,Rent,500.00
+
+  """
+
+const refunded_rent: Str = """
+  id,date,category,amount,refund_of
+  E-1,2027-03-01,Rent,650.25,
+  R-1,2027-03-20,Rent,-200.25,E-1
+
+  """
+
+test "an expense is planned and shown at its amount less its refund" with scenarios {
+  expenses = """
+    id,date,category,amount,refund_of
+    E-1,2027-03-01,Rent,650.25,
+    R-1,2027-03-20,Rent,-200.25,E-1
+    E-2,2027-04-01,Rent,120.00,
+
+    """
+  expected = """
+    PLAN
+    Expense  Date        Category    Cost  Paid by   Share
+    E-1      2027-03-01  rent      450.00  Arts     450.00
+    E-2      2027-04-01  rent      120.00  Arts      50.00
+    Total                                           500.00
+
+    UNCOVERED COSTS
+    Expense  Date        Category    Cost  Uncovered  Why
+    E-2      2027-04-01  rent      120.00      70.00  its grants are at their caps or totals
+    Total                                      70.00
+
+    RETURNED TO FUNDERS
+    Grant  Ends        Granted   Spent  Returned
+    Arts   2027-06-30   900.00  500.00    400.00
+    Total               900.00  500.00    400.00
+
+    """
+  with_books(rent_grant, expenses, () => {
+    expect run_command("g e") == CommandResult { stdout: expected }
+  })
+}
+
+test "a refund's place, date and category have no effect, and a full one leaves no row"
+    with scenarios {
+  grants = """
+    grant,total,start,end,category,cap
+    Youth Trust,5000.00,2027-01-01,2027-06-30,Travel,4000.00
+
+    """
+  expenses = """
+    Refund_Of,id,date,category,amount
+    e-7,CN-1,2027-08-02,,"(1,250.00)"
+    ,E-7,2027-06-30,Travel,"3,000.00"
+    ,E-8,2027-05-05,Catering,300
+    E-8,CN-2,2027-05-06,Travel,-300
+    E-7,CN-3,2027-07-01,Other income,-$120.5
+    E-7,CN-4,2027-07-02,,0.00
+
+    """
+  expected = """
+    PLAN
+    Expense  Date        Category      Cost  Paid by         Share
+    E-7      2027-06-30  travel    1,629.50  Youth Trust  1,629.50
+    Total                                                 1,629.50
+
+    UNCOVERED COSTS
+    None.
+
+    RETURNED TO FUNDERS
+    Grant        Ends         Granted     Spent  Returned
+    Youth Trust  2027-06-30  5,000.00  1,629.50  3,370.50
+    Total                    5,000.00  1,629.50  3,370.50
+
+    """
+  with_books(grants, expenses, () => {
+    expect run_command("g e") == CommandResult { stdout: expected }
+  })
+}
+
+test "a refund gets no row in the CSV" with scenarios {
+  grants = """
+    grant,total,start,end,category,cap
+    Arts,600.00,2027-01-01,2027-06-30,Rent,600.00
+    Arts,,,,Supplies,600.00
+    Bank,1000.00,2027-01-01,2027-12-31,Rent,350.00
+
+    """
+  expenses = """
+    id,date,category,amount,refund_of
+    E-1,2027-02-01,Rent,1000.00,
+    E-2,2027-02-10,Supplies,280.00,
+    R-1,2027-02-15,Supplies,(30.00),E-2
+    R-2,2027-02-20,Rent,($300.00),E-1
+
+    """
+  expected = """
+    id,date,category,grant,amount,new
+    E-1,2027-02-01,rent,Arts,350.00,350.00
+    E-1,2027-02-01,rent,Bank,350.00,350.00
+    E-2,2027-02-10,supplies,Arts,250.00,250.00
+
+    """
+  with_books(grants, expenses, () => {
+    expect run_command("g e --csv") == CommandResult { stdout: expected }
+  })
+}
+
+test "a negative amount with no refund_of gives no plan, and mentions that column" with scenarios {
+  expenses = "id,date,category,amount\nE-1,2027-03-01,Rent,650.25\nR-1,2027-03-20,Rent,-200.25\n"
+  with_books(rent_grant, expenses, () => {
+    expect run_command("g e") == refusal(
+      "e: line 3: amount can't be negative, unless refund_of has the id of the expense it refunds"
+    )
+  })
+}
+
+test "a bad refund gives no plan, and exits with 1" with scenarios {
+  cases: List<(Text, Text)> = [
+    ("-467.25,E-1", `refund "R-2" of "E-1": this passes the expense's amount by 17.25`),
+    ("-10.00,E-9", `refund "R-2" of "E-9": there's no such expense`),
+    ("-10.00,R-1", `refund "R-2" of "R-1": that's a refund, and not an expense`),
+    ("10.00,E-1", "a refund's amount can't be above zero"),
+  ]
+
+  with_books(rent_grant, refunded_rent, () => {
+    for (cells, problem) in cases {
+      write_file("e", "{refunded_rent}R-2,2027-03-25,Rent,{cells}\n")
+      expect run_command("g e") == refusal("e: line 4: {problem}")
+    }
+  })
+}
+
+test "a booked share is neither reduced by a refund nor left paying for it" with scenarios {
+  kept = "id,date,category,grant,amount,new\nE-1,2027-03-01,rent,Arts,450.00,0.00\n"
+  with_books(rent_grant, refunded_rent, () => {
+    write_file("b", "id,grant,amount\nE-1,Arts,450\n")
+    expect run_command("g e --booked b --csv") == CommandResult { stdout: kept }
+
+    write_file("b", "id,grant,amount\nE-1,Arts,500\n")
+    expect run_command("g e --booked b") == refusal(
+      `b: line 2: expense "E-1", grant "Arts": this passes the expense's amount by 50.00`
+    )
+
+    write_file("b", "id,grant,amount\nR-1,Arts,0\n")
+    expect run_command("g e --booked b")
+      == refusal(`b: line 2: expense "R-1", grant "Arts": there's no such expense`)
+  })
+}

@@ -1,5 +1,7 @@
 import random
-import ./src/fixtures { expense, grant, random_expenses, random_grants, share }
+import ./src/fixtures {
+  cents_up_to, day, expense, grant, random_expenses, random_grants, respelled, share,
+}
 
 const grant_header: Str = "grant,total,start,end,category,cap\n"
 const arts_row: Str = "Arts,100,2027-01-01,2027-01-31,Rent,60\n"
@@ -205,6 +207,49 @@ test "any expenses read back, with none lost, merged or changed" (seed: u64) {
   }
 
   expect read_expenses(csv_text(edit rng, expense_header, rows)) == expenses
+}
+
+fn refund_cell(edit rng: random.Rng, amount: Amount) -> Text {
+  match rng.below(3) {
+    0 => "-{amount.text().without_trailing_zeros()}"
+    1 => "\"-${amount.text().with_commas()}\""
+    else => "\"({amount.text().with_commas()})\""
+  }
+}
+
+// A ledger whose refunds leave just these expenses. It's made by adding, and its rows are shuffled.
+fn ledger_leaving(edit rng: random.Rng, expenses: [Expense], most_cents: Int) -> Text {
+  var rows = List<List<Text>>()
+  for cost in expenses {
+    var gross = cost.amount
+    for _ in 0..rng.below(4) {
+      back = cents_up_to(edit rng, most_cents)
+      gross += back
+      (date, category) = (day(rng.below(800)), ["", "rent", "other income"][rng.below(3)])
+      named = "\"{respelled(edit rng, cost.id)}\""
+      rows.push(["refund {rows.size}", "{date}", category, refund_cell(edit rng, back), named])
+    }
+
+    rows.push([cost.id, "{cost.date}", cost.category.name, amount_cell(edit rng, gross), ""])
+  }
+
+  rng.shuffle(edit rows)
+  csv_text(edit rng, refund_header, rows)
+}
+
+fn payments(grants: [Grant], expenses: [Expense]) -> List<(Text, Size, Amount)> {
+  shares = allocate.plan(grants, expenses).shares
+  shares.map(paid => (expenses[paid.expense].id, paid.grant, paid.amount)).sorted()
+}
+
+test "a ledger with refunds, in any order, is planned like one corrected by hand" (seed: u64) {
+  var rng = random.new(seed)
+  most_cents = each(3, 500_000, allocate.max_sum.units / 40)
+  grants = random_grants(edit rng, rng.below(8), 3, 3 * most_cents)
+  corrected = random_expenses(edit rng, rng.below(20), 3, most_cents)
+  netted = read_expenses(ledger_leaving(edit rng, corrected, most_cents))
+  expect netted.sorted_by(cost => cost.id) == corrected.sorted_by(cost => cost.id)
+  expect payments(grants, netted) == payments(grants, corrected)
 }
 
 test "any grants read back, however their rows are mixed" (seed: u64) {

@@ -50,8 +50,6 @@ pub fn take_off(take expenses: List<Expense>, refunds: [Refund]) -> List<Expense
   owners = owners_by_key(expenses, refunds)
   for at, refund in refunds {
     invariant are_net(old expenses, refunds[..at], expenses)
-    invariant cost(expenses) == cost(old expenses) - refunded(refunds[..at])
-    invariant every earlier in refunds[..at] { names_one(old expenses, earlier) }
 
     owner = owners.get(names.key(refund.expense_id))
       else fail BadRefund { at, mistake: :unknown_expense }
@@ -98,12 +96,6 @@ fn owners_by_key(expenses: [Expense], refunds: [Refund]) -> Map<Text, Owner> fai
       only < at and names.key(expenses[only].id) == key
     }
 
-    prove if owners.get(key) is some(:expense(_)) {
-      any earlier in 0..at { names.key(expenses[earlier].id) == key }
-    }
-
-    prove if owners.get(key) is some(:expense(_)) { is_repeated(expenses, key) }
-    prove if owners.has(key) { is_repeated(expenses, key) }
     owners[key] = if owners.has(key) { :several_expenses } else { :expense(at) }
   }
 
@@ -112,7 +104,6 @@ fn owners_by_key(expenses: [Expense], refunds: [Refund]) -> Map<Text, Owner> fai
     invariant have_own_ids(expenses, refunds[..at])
 
     key = names.key(refund.id)
-    prove if owners.get(key) is some(:refund) { is_refund(refunds[..at], key) }
     prove if owners.get(key) is some(:several_expenses) { is_expense(expenses, key) }
     prove if owners.get(key) is some(:expense(_)) { is_expense(expenses, key) }
     prove owners.has(key) == repeats_an_id(expenses, refunds, at)

@@ -42,3 +42,75 @@ NOTES.md already names the gaps behind the first four.
    the cap from 500 to 900, and render the old close with the new grant. Its cost shows as "None.",
    though a plan from nothing would return 150.25 less. The function's comment forbids this, and the
    command never does it. Should it panic, as it does when an expense's amount has changed?
+
+## 2027-01-06, a second review, at 3b041d2
+
+**Three bugs: two of speed, and one of spelling.** No plan broke a rule about money.
+
+### Bugs, worst first
+1. **It takes minutes when each grant has its own categories and money is short.** A ledger whose
+   accounts are coded by project looks like that. Here the grants come to 80% of the expenses:
+
+       awk -v G=5000 -v K=10 -v N=1000000 'BEGIN {
+         print "grant,total,start,end,category,cap" > "g.csv"
+         for (c = 0; c < G * K; c++)
+           printf "G%d,%d,2027-01-01,2027-12-31,project account %d,%d\n",
+             c / K, 80 * N / G, c, N > "g.csv"
+         print "id,date,category,amount" > "e.csv"
+         for (e = 0; e < N; e++)
+           printf "E%d,2027-%02d-%02d,project account %d,100\n",
+             e, 1 + rand() * 12, 1 + rand() * 28, e % (G * K) > "e.csv"
+       }'
+       tmp/main g.csv e.csv > plan.txt
+
+   It should take seconds. README.md says about 3 for a million expenses over 1,000 grants, and no
+   expense here has a choice of grant. It took **141 s**, against 11 s with each total raised by half.
+   At README.md's own size, `G=1000` and `K=30`, it took **24 s**, against 5 s with the higher totals.
+   With its own CSV as `--booked`, that size took **57 s**. Smaller books are fine: 300,000 expenses
+   over 300 grants took 3 s, or 8 s when booked.
+2. **It takes a minute or more when staggered grants come to almost exactly the costs.** One grant
+   of a year starts each day:
+
+       from datetime import date, timedelta
+       G, day = 3000, lambda n: date(2027, 1, 1) + timedelta(n)
+       open("g.csv", "w").write("grant,total,start,end,category,cap\n" + "".join(
+           f"G{g},3000,{day(g)},{day(g + 365)},c{k},2000\n" for g in range(G) for k in range(2)))
+       open("e.csv", "w").write("id,date,category,amount\n" + "".join(
+           f"E{i},{day(i // 30)},c{i % 2},{i * 7919 % 201}\n" for i in range(G * 30)))
+
+   These 90,000 expenses and 3,000 grants should take less than the 5 s that README.md gives for
+   100,000 and 5,000. They took **49 s**, and 56 s on another run. With totals of 2900 or 3100, they
+   took 1 or 2 s. `G = 5000` took **86 s**, against 4 s with totals of 3300. This is a narrow case.
+   Books of about that size with random starts and totals took at most 10 s.
+3. **Some German and Greek categories are misspelled in the output.** Give a grant and two expenses
+   the categories `maßnahmen` and `μισθός`. NOTES.md says that categories are shown in lower case,
+   which these already are, so they should be unchanged. `--csv` wrote `massnahmen` and `μισθόσ`. The
+   report does the same, and shows `Straße` as `strasse`. The amounts were right.
+
+### What else I tried
+- 400 years of 12 closes each, with each close's CSV booked at the next. Between closes came new,
+  raised and extended grants, new categories, late invoices and refunds. In all 4,800, the new parts
+  so far added up to each share, the oldest cost came first, and a separate maximum flow agreed on
+  each grant's spending and the booked shares' cost. The uncovered and returned tables were right.
+- Options in every position, empty, repeated or misspelled. Odd file names, swapped and joined files,
+  the output as input, semicolons, CR line ends, a totals row, unnamed columns, the years 0000 and
+  9999, a category of 2,000 characters, and 3,000 grants whose dates lie one within another.
+
+### For the owner to decide
+These come on top of the seven above. None breaks a stated rule, and none gets a warning.
+
+8. **If an export renumbers its rows, a cost is funded twice.** January's CSV books id 1, 1,000.00 of
+   rent on 2027-01-31. In the next export, a late travel invoice is 1 and that rent is 2. The booked
+   share moves to the travel, and the rent is given as 1,000.00 new again, though its cap is 1,000.00.
+   Changing a booked expense's category moves its share to the other cap in the same way. Should a
+   booked row be refused if it has a date or a category, as `--csv` writes, that isn't its expense's?
+9. **A refund can be funded as a cost.** Head the column `Refund of`, with a space, and write the
+   refund with no sign, as in `R-1,2027-03-20,Rent,200,E-1`. The column is ignored, and a grant paid
+   850.00 for a 650.00 expense that had really cost 450.00. Either slip alone is refused. Should a
+   heading that's nearly `refund_of` be refused?
+10. **A plan's CSV is accepted as the expenses,** if no expense in it is split. With README.md's
+    booked-2.csv in that place, the uncovered costs show as "None.", and the 6,000.00 rent as costing
+    4,500.00. Should expenses with just the header that `--csv` writes be refused?
+11. **An id or a category that looks blank is accepted.** With only a zero-width space as its id, an
+    expense is funded on a row that shows no id. As a category, it leaves the cost uncovered. Should
+    those be refused as blank, since such a `refund_of` counts as blank?

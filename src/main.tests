@@ -427,3 +427,56 @@ test "a booked share is neither reduced by a refund nor left paying for it" with
       == refusal(`b: line 2: expense "R-1", grant "Arts": there's no such expense`)
   })
 }
+
+const rent_and_travel: Str = """
+  grant,total,start,end,category,cap
+  Arts,3000.00,2027-01-01,2027-12-31,Rent,1000.00
+  Arts,,,,Travel,1500.00
+
+  """
+
+test "a renumbered export is refused, and its rent isn't funded again" with scenarios {
+  with_books(rent_and_travel, "id,date,category,amount\n1,2027-01-31,Rent,1000.00\n", () => {
+    write_file("b", run_command("g e --csv").stdout)
+    write_file("e", "id,date,category,amount\n1,2027-01-20,Travel,1200\n2,2027-01-31,Rent,1000\n")
+    dates = "the date is 2027-01-31, but the expense's is 2027-01-20"
+    categories = `the category is "rent", but the expense's is "travel"`
+    expect run_command("g e --booked b --csv")
+      == refusal("b: line 2: expense \"1\", grant \"Arts\": {dates}; {categories}")
+  })
+}
+
+test "a booked file may have just a date or just a category to check" with scenarios {
+  expenses = "id,date,category,amount\n1,2027-01-05,Rent,400.00\n2,2027-01-31,Travel,250.00\n"
+  with_books(rent_and_travel, expenses, () => {
+    write_file("b", "id,Date,grant,amount\n1,2027-01-31,Arts,400.00\n")
+    expect run_command("g e --booked b") == refusal(
+      `b: line 2: expense "1", grant "Arts": the date is 2027-01-31, but the expense's is 2027-01-05`
+    )
+
+    write_file("b", "id,category,grant,amount\n1,rent,Arts,400.00\n2,rent,Arts,250.00\n")
+    expect run_command("g e --booked b") == refusal(
+      `b: line 3: expense "2", grant "Arts": the category is "rent", but the expense's is "travel"`
+    )
+  })
+}
+
+test "a booked row's blank date or category isn't checked" with scenarios {
+  expenses = "id,date,category,amount\nE-1,2027-01-31,Rent,1200.00\nE-2,2027-02-10,Travel,250.00\n"
+  booked = """
+    id,date,category,grant,amount,new
+    E-1,, RENT ,Arts,400.00,400.00
+    E-2,2027-02-10,,Arts,250.00,250.00
+
+    """
+  expected = """
+    id,date,category,grant,amount,new
+    E-1,2027-01-31,rent,Arts,1000.00,600.00
+    E-2,2027-02-10,travel,Arts,250.00,0.00
+
+    """
+  with_books(rent_and_travel, expenses, () => {
+    write_file("b", booked)
+    expect run_command("g e --booked b --csv") == CommandResult { stdout: expected }
+  })
+}

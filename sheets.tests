@@ -375,3 +375,83 @@ test "a mistake in the books comes before any in the booked file" {
   rent = expense("E-1", 1, "rent", 1)
   expect read_booked("", [], [rent, rent]) fails allocate.Refusal.repeated_expense("E-1")
 }
+
+// The next export of the same costs, in which some have traded ids or been corrected.
+fn next_export(edit rng: random.Rng, expenses: [Expense]) -> List<Expense> {
+  var next = copy expenses
+  for _ in 0..rng.below(3) {
+    (at, other) = (rng.below(next.size), rng.below(next.size))
+    match rng.below(3) {
+      0 => (next[at].id, next[other].id) = (next[other].id, next[at].id)
+      1 => next[at].date = day(rng.below(800))
+      else => next[at] = Expense { ..next[other], id: next[at].id, date: next[at].date }
+    }
+  }
+
+  rng.shuffle(edit next)
+  next
+}
+
+// Every row keeps the grant's limits, so only its date or its category can be wrong.
+test "a booked row counts exactly when its expense has the date and category that it gives" (
+  seed: u64,
+) {
+  var rng = random.new(seed)
+  grants = [grant("Arts", 9, (0, 800), [("rent", 9), ("food", 9), ("fuel", 9)])]
+  before = random_expenses(edit rng, 1 + rng.below(6), each(2, 800), 0)
+  now = next_export(edit rng, before)
+  (date_heading, category_heading) = (each("Date", "posted"), each("category", "memo"))
+
+  var text = "id,{date_heading},grant,{category_heading},amount\n"
+  var shares = List<Share>(), wrong_lines = List<Int>()
+  for row, was in before {
+    (has_date, has_category) = (rng.below(4) > 0, rng.below(4) > 0)
+    date = if has_date { "{was.date}" } else { respelled(edit rng, "").replace("\n", " ") }
+    category = respelled(edit rng, if has_category { was.category.name } else { "" })
+    text.add("{was.id},{date},Arts,{category.replace("\n", " ")},0\n")
+
+    at = try now.find_where(cost => cost.id == was.id)
+    shares.push(share(at, 0, 0))
+    is_wrong = (date_heading == "Date" and has_date and now[at].date != was.date)
+      or (category_heading == "category" and has_category and now[at].category != was.category)
+    if is_wrong { wrong_lines.push(row + 2) }
+  }
+
+  if wrong_lines.first() is some(first) {
+    expect read_booked(text, grants, now) fails SheetError { line, .. } and line == first
+  } else {
+    expect read_booked(text, grants, now) == shares
+  }
+}
+
+fn dated_error(rows: Str) -> Text {
+  _ = read_sample_booked("id,date,category,grant,amount\n{rows}") catch e { return "{e}" }
+  "accepted"
+}
+
+test "a booked row's mismatch is named before any rule that the row also breaks" {
+  (row, id, payer) = each(
+    ("E-1,2027-01-06,,Arts,1", "E-1", "Arts"),    // It repeats the first row.
+    ("E-3,2027-01-06,,Bank,1", "E-3", "Bank"),    // It's outside the categories.
+    ("E-2,2027-01-06,,Bank,1", "E-2", "Bank"),    // It's outside the dates.
+    ("E-1,2027-01-06,,Bank,1", "E-1", "Bank"),    // It passes the expense's amount.
+    ("E-2,2027-01-06,,Arts,401", "E-2", "Arts"),  // It passes the cap.
+  )
+
+  first = "E-1,2027-01-05,Rent,Arts,500"
+  start = "line 3: expense \"{id}\", grant \"{payer}\": "
+  expect dated_error("{first}\n{row}").starts_with("{start}the date is 2027-01-06, but ")
+  expect dated_error("{first}\n{row.replace("2027-01-06,", ",Fuel")}")
+    .starts_with("{start}the category is \"fuel\", but ")
+}
+
+test "a booked row that breaks a rule comes before a later mismatch" {
+  expect dated_error("E-1,2027-01-05,Rent,Arts,501\nE-2,2027-01-05,Fuel,Arts,1")
+    == `line 2: expense "E-1", grant "Arts": this passes the expense's amount by 1.00`
+}
+
+test "a booked row's date has to be readable" {
+  date = each("01/05/2027", "2027-1-5", "2027-02-30", "soon")
+  expect dated_error("E-1,{date},Rent,Arts,1")
+    == "line 2: expense \"E-1\", grant \"Arts\": date \"{date}\" isn't a date such as 2027-03-31"
+}

@@ -20,6 +20,7 @@ None.
     go by what's left of the expense.
 11. The order of the rows has no effect on who pays for what.
 12. A file with no `refund_of` column is planned at just the amounts that it gives.
+13. A booked row that gives a date or a category never counts toward an expense with a different one.
 
 ## Other rules
 - Expense ids and grant names count as the same if they differ only in case, in invisible characters,
@@ -53,9 +54,12 @@ None.
 - The number of split expenses isn't guaranteed to be the fewest.
 - In a tie, ids and names are compared character by character, so E-10 comes before E-9. In an
   expense's id, capitals come before small letters. In a grant's name, case has no effect.
-- A booked row is refused if it names an unknown expense or grant, repeats an earlier row's expense
-  and grant, is outside the grant's categories or dates, or with the rows above it passes the
-  expense's amount, the cap or the total. If several of those apply, the first is named.
+- A booked row is refused if it names an unknown expense or grant, has an unreadable amount or date,
+  gives a date or a category that isn't its expense's, repeats an earlier row's expense and grant, is
+  outside the grant's categories or dates, or with the rows above it passes the expense's amount, the
+  cap or the total. If several of those apply, the first is named. If both the date and the category
+  differ, both are named.
+- A booked row's date or category is blank if it has only spaces or invisible characters.
 - A booked row of zero is checked like any other, so a later row can repeat it. It books nothing.
 - Mistakes in the grants or expenses, even a repeated id, come before anything about the booked file.
   Then comes its first bad row, whether that breaks a rule or can't be read as a row.

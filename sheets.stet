@@ -46,7 +46,7 @@ pub fn read_grants(text: Str) -> List<Grant> fails SheetError {
 pub fn read_expenses(text: Str) -> List<Expense> fails SheetError {
   var expenses = List<Expense>(), listed = List<Refund>(), lines = List<Int>()
   each_row(text, ["id", "date", "category", "amount"], row => {
-    if row.is_refund() {
+    if row.gives("refund_of") {
       listed.push(row.refund())
       lines.push(row.reader.line)
     } else {
@@ -62,7 +62,8 @@ pub fn read_expenses(text: Str) -> List<Expense> fails SheetError {
 }
 
 // Reads the columns id, grant and amount, as shares that `allocate.plan_around` accepts for these
-// grants and expenses. A mistake in those comes first, and then the first bad row.
+// grants and expenses. A mistake in those comes first, and then the first bad row. A row that gives
+// a date or a category has to give its expense's.
 pub fn read_booked(text: Str, grants: [Grant], expenses: [Expense]) -> List<Share>
     fails SheetError | allocate.Refusal {
   claim if succeeds { funding.can_be_booked(grants, expenses, result) }
@@ -73,7 +74,7 @@ pub fn read_booked(text: Str, grants: [Grant], expenses: [Expense]) -> List<Shar
   grant_at = positions_by_key(grants.map(grant => grant.name))
   var booked = List<Share>(), lines = List<Int>(), unread: SheetError? = none
   each_row(text, ["id", "grant", "amount"], row => {
-    booked.push(row.share(expense_at, grant_at) catch e {
+    booked.push(row.share(expenses, expense_at, grant_at) catch e {
       fail booking_error(e.line, row.cell("id"), row.cell("grant"), e.message)
     })
 
@@ -138,11 +139,6 @@ fn Row.check_same_terms(self, grant: Grant) {
   }
 }
 
-// A cell with only invisible characters looks blank, so it names no expense.
-fn Row.is_refund(self) -> Bool {
-  @reader.get("refund_of") is some(id) and not id.is_empty() and not names.key(id).is_empty()
-}
-
 fn Row.expense(self) -> Expense {
   // This comes first, since a refund that lacks its refund_of may well lack a category too.
   if is_negative(@cell("amount")) {
@@ -168,12 +164,36 @@ fn Row.refund(self) -> Refund {
   Refund { id, expense_id: @cell("refund_of"), amount }
 }
 
-fn Row.share(self, expense_at: Map<Text, Size>, grant_at: Map<Text, Size>) -> Share {
-  Share {
+fn Row.share(
+  self,
+  expenses: [Expense],
+  expense_at: Map<Text, Size>,
+  grant_at: Map<Text, Size>,
+) -> Share {
+  share = Share {
     expense: @position("id", expense_at, :unknown_expense),
     grant: @position("grant", grant_at, :unknown_grant),
     amount: @amount("amount"),
   }
+
+  @check_same_cost(expenses[share.expense])
+  share
+}
+
+// An export that renumbers its rows gives a booked id to another cost.
+fn Row.check_same_cost(self, expense: Expense) {
+  var differences = List<Text>()
+  if @gives("date") and @date("date") != expense.date {
+    differences.push("the date is {@date("date")}, but the expense's is {expense.date}")
+  }
+
+  if @gives("category") and @category() != expense.category {
+    differences.push(
+      "the category is \"{@category()}\", but the expense's is \"{expense.category}\""
+    )
+  }
+
+  if not differences.is_empty() { fail @error(differences.join("; ")) }
 }
 
 // A caller's own id or name may be blank, so a blank cell is refused only if it matches nothing.
@@ -199,6 +219,11 @@ fn Row.amount(self, column: Str) -> Amount {
 fn Row.required(self, column: Str) -> Text {
   if not @has(column) { fail @error("{column} is blank") }
   @cell(column)
+}
+
+// For a column that may be missing. A cell with only invisible characters looks blank, so it is.
+fn Row.gives(self, column: Str) -> Bool {
+  @reader.get(column) is some(cell) and not names.is_blank(cell)
 }
 
 fn Row.has(self, column: Str) -> Bool { not @cell(column).is_empty() }

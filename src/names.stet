@@ -12,3 +12,8 @@ pub fn key(name: Str) -> Text {
 
   unicode.name_key(unicode.words(visible).join(" "))
 }
+
+// Whether there's nothing to see.
+pub fn is_blank(text: Str) -> Bool {
+  text.chars.all(character => character.is_space() or unicode.is_default_ignorable(character))
+}

@@ -480,3 +480,20 @@ test "a booked row's blank date or category isn't checked" with scenarios {
     expect run_command("g e --booked b --csv") == CommandResult { stdout: expected }
   })
 }
+
+test "a curly apostrophe doesn't double a grant, or leave a cost uncovered" with scenarios {
+  grants = """
+    grant,total,start,end,category,cap
+    Children's,900.00,2027-01-01,2027-12-31,Rent,900.00
+    Children’s,900.00,2027-01-01,2027-12-31,Kids' travel,900.00
+
+    """
+  expenses = "id,date,category,amount\nE-1,2027-03-01,Rent,600\nE-2,2027-03-02,Kids’ travel,900\n"
+  with_books(grants, expenses, () => {
+    write_file("b", "id,grant,amount\nE-1,Children's,600.00\n")
+    rows = run_command("g e --booked b --csv").stdout.lines()
+    expect rows.size == 3
+    expect rows[1] == "E-1,2027-03-01,rent,Children's,600.00,0.00"
+    expect rows[2].starts_with("E-2,") and rows[2].ends_with(",Children's,300.00,300.00")
+  })
+}

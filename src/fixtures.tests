@@ -33,7 +33,7 @@ pub fn random_grants(edit rng: random.Rng, count: Size, days: Int, most_cents: I
     covered = categories.filter(_ => rng.below(4) > 0)
     caps = covered.map(category => (category, cents_up_to(edit rng, most_cents)))
     total = cents_up_to(edit rng, most_cents)
-    grant("grant {number}", total, (min(one, other), max(one, other)), caps)
+    grant("donor's grant {number}", total, (min(one, other), max(one, other)), caps)
   })
 }
 
@@ -45,7 +45,7 @@ pub fn random_expenses(
 ) -> List<Expense> {
   List.filled_by(count, number => {
     category = categories[rng.below(categories.size)]
-    expense("cost {number}", rng.below(days), category, cents_up_to(edit rng, most_cents))
+    expense("vendor's cost {number}", rng.below(days), category, cents_up_to(edit rng, most_cents))
   })
 }
 
@@ -76,13 +76,15 @@ fn sometimes(edit rng: random.Rng, choices: [Text]) -> Text {
 }
 
 // The same name as it might be typed or pasted: in another case, with other spaces between and
-// around its words, and with characters that can't be seen.
+// around its words, with curly apostrophes, and with characters that can't be seen.
 pub fn respelled(edit rng: random.Rng, name: Str) -> Text {
   var text = sometimes(edit rng, unseen) + sometimes(edit rng, spaces)
   for letter in name.chars {
     text.add(sometimes(edit rng, unseen))
     text.add(match (letter, rng.below(3)) {
       (' ', _) => spaces[rng.below(spaces.size)]
+      ('\'', 0) => "‘"
+      ('\'', 1) => "’"
       ('é', 0) => "e{sometimes(edit rng, unseen)}\u{301}"
       (_, 1) => unicode.upper("{letter}")
       else => "{letter}"

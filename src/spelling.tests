@@ -9,9 +9,10 @@ import ../funding { Amount, Expense, Grant, Money }
 import ../report
 import ../sheets
 
-// A person can tell each of these from all the others.
+// Each of these counts as different from all the others.
 const names: List<Text> = [
   "e1", "e 1", "e-1", "e10", "e 1 0", "cafe", "café", "café 1", "фонд", "基金",
+  "kids", "kid's", "kids'", "kid`s", "kid´s", "kidʼs",
 ]
 
 test "an id or a name is a repeat exactly when it reads the same as another" (seed: u64) {
@@ -33,19 +34,19 @@ test "an id or a name is a repeat exactly when it reads the same as another" (se
 
 fn cell(edit rng: random.Rng, name: Str) -> Text { "\"{respelled(edit rng, name)}\"" }
 
-// Each of the ten grants has 100, and may pay 1 in each of the ten categories.
+// Each of the 16 grants has 100, and may pay 1 in each of the 16 categories.
 test "the files' grants and categories are matched however each row spells them" (seed: u64) {
   var rng = random.new(seed)
   var grants = "grant,total,start,end,category,cap\n", expenses = "id,date,category,amount\n"
   for at, category in names {
-    expenses.add("{at},2027-01-01,{cell(edit rng, category)},15\n")
+    expenses.add("{at},2027-01-01,{cell(edit rng, category)},21\n")
     for name in names {
       grants.add("{cell(edit rng, name)},100,2027-01-01,2027-01-01,{cell(edit rng, category)},1\n")
     }
   }
 
   plan = allocate.plan(sheets.read_grants(grants), sheets.read_expenses(expenses))
-  expect plan.returned == [90; 10] and plan.uncovered == [5; 10]
+  expect plan.returned == [84; 16] and plan.uncovered == [5; 16]
 }
 
 test "a grant from a file pays for a caller's expense whose category is spelled as in the file" {
@@ -56,13 +57,13 @@ test "a grant from a file pays for a caller's expense whose category is spelled 
   expect allocate.plan(grants, [expense("E-1", 1, "Rent", 650)]).returned == [250]
 }
 
-// Each of the ten grants has a category of its own, and so has one expense to pay for.
+// Each of the 16 grants has a category of its own, and so has one expense to pay for.
 test "a caller's categories are matched however each grant and expense spells them" (seed: u64) {
   var rng = random.new(seed)
   grants = names.map(name => grant(name, 3, (1, 1), [(respelled(edit rng, name), 2)]))
   expenses = names.map(name => expense(name, 1, respelled(edit rng, name), 5))
-  shares = List.filled_by(10, at => share(at, at, 2))
-  expected = audit.Plan { shares, uncovered: List.filled(10, 3), returned: List.filled(10, 1) }
+  shares = List.filled_by(16, at => share(at, at, 2))
+  expected = audit.Plan { shares, uncovered: List.filled(16, 3), returned: List.filled(16, 1) }
   expect allocate.plan(grants, expenses) == expected
   expect audit.check(grants, expenses, shares) == expected
 }
@@ -79,6 +80,19 @@ test "a tie goes to the same grant, whichever spelling of its name is on its fir
   bank = "Bank,100,2027-01-01,2027-12-31,rent,100"
   expect payer([rent, food, bank]) == "arts"
   expect payer([food, rent, bank]) == "arts"
+}
+
+test "a curly apostrophe sorts as a straight one in a grant's name, but not in an id" {
+  grants = ["Oa", "O{each("'", "‘", "’")}b"].map(name => grant(name, 1, (1, 1), [("rent", 1)]))
+  expect allocate.plan(grants, [expense("E-1", 1, "rent", 1)]).returned == [1, 0]
+
+  expenses = ["O’b", "Oa"].map(id => expense(id, 1, "rent", 1))
+  expect allocate.plan(grants[..1], expenses).uncovered == [1, 0]
+}
+
+test "columns whose headings differ in their apostrophes are still two columns" {
+  text = "id,date,category,amount,Donor's,Donor’s\nE-1,2027-01-01,Rent,5,,\n"
+  expect sheets.read_expenses(text) == [expense("E-1", 1, "rent", 5)]
 }
 
 // Plans from a grants file whose rows are shuffled and respelled. Returns each share's expense, its
@@ -119,11 +133,11 @@ test "a booked row finds its expense and its grant however it spells them" (seed
   expenses = names.map(name => expense(respelled(edit rng, name), 1, "rent", 1))
   var text = "id,grant,amount\n"
   for at, name in names {
-    text.add("{cell(edit rng, name)},{cell(edit rng, names[9 - at])},1\n")
+    text.add("{cell(edit rng, name)},{cell(edit rng, names[15 - at])},1\n")
   }
 
   expect sheets.read_booked(text, grants, expenses)
-    == List.filled_by(10, at => share(at, 9 - at, 1))
+    == List.filled_by(16, at => share(at, 15 - at, 1))
 }
 
 fn expect_csv_reads_back(grants: [Grant], expenses: [Expense], close: allocate.Close) {

@@ -21,12 +21,15 @@ None.
 11. The order of the rows has no effect on who pays for what.
 12. A file with no `refund_of` column is planned at just the amounts that it gives.
 13. A booked row that gives a date or a category never counts toward an expense with a different one.
+14. Spellings that count as the same share one total and one cap, however they're shown.
 
 ## Other rules
 - Expense ids and grant names count as the same if they differ only in case, in invisible characters,
-  in the spaces around them, or in the kind or number of spaces between their words. Two expenses
-  with different ids are two costs, however alike they are, and get no warning.
-- Categories and column names are matched in that way too, and categories are shown in lower case.
+  in the spaces around them, in the kind or number of spaces between their words, or in having `‘` or
+  `’` for `'`. No other mark counts as an apostrophe. They're shown as written, and a grant as on its
+  first row. Two expenses with different ids are two costs, however alike, and get no warning.
+- Categories are matched in that way too, and are shown in lower case.
+- Column names are also matched in that way, except that a curly apostrophe isn't a straight one.
 - A category needs a cap. For one with no cap of its own, give the grant's total. Caps may add up to
   more or less than the total.
 - A grant is refused if it ends before it starts, lists a category twice, or has rows that disagree
@@ -53,7 +56,8 @@ None.
 - Among costs of one category and day, the first by id is covered first.
 - The number of split expenses isn't guaranteed to be the fewest.
 - In a tie, ids and names are compared character by character, so E-10 comes before E-9. In an
-  expense's id, capitals come before small letters. In a grant's name, case has no effect.
+  expense's id, capitals come before small letters. In a grant's name, case has no effect, and `‘`
+  and `’` count as `'`.
 - A booked row is refused if it names an unknown expense or grant, has an unreadable amount or date,
   gives a date or a category that isn't its expense's, repeats an earlier row's expense and grant, is
   outside the grant's categories or dates, or with the rows above it passes the expense's amount, the

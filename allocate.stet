@@ -34,7 +34,8 @@ pub type Close {
 pub Close is Equal
 
 // Returns a plan that sends back as little money as any can. Names and ids have to differ by more
-// than case, spacing or invisible characters, or a row that was pasted twice would be funded twice.
+// than case, spacing, curly apostrophes or invisible characters, or a row that was pasted twice
+// would be funded twice.
 //
 // The search isn't trusted. Its answer is checked on every call, and a wrong one would panic.
 pub fn plan(grants: [Grant], expenses: [Expense]) -> Plan fails Refusal {

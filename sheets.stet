@@ -109,7 +109,7 @@ type Row { reader: read csv.Reader }
 fn each_row(text: Str, columns: [Str], visit: fn(Row) fails SheetError) fails SheetError {
   {
     var reader = csv.named_reader(text, ',')
-    reader.rename_columns(name => names.key(name))
+    reader.rename_columns(name => names.column_key(name))
     for column in columns {
       if not reader.names.has(column) {
         fail SheetError { line: reader.line, message: "there's no column named {column}" }

@@ -497,3 +497,16 @@ test "a curly apostrophe doesn't double a grant, or leave a cost uncovered" with
     expect rows[2].starts_with("E-2,") and rows[2].ends_with(",Children's,300.00,300.00")
   })
 }
+
+test "a refund under the heading Refund of isn't funded as a cost" with scenarios {
+  rows = "E-1,2027-03-01,Rent,650.00,\nR-1,2027-03-20,Rent,200,E-1\n"
+  grants = "grant,total,start,end,category,cap\nArts,900.00,2027-01-01,2027-12-31,Rent,900.00\n"
+  with_books(grants, "id,date,category,amount,Refund of\n{rows}", () => {
+    expect run_command("g e") == refusal("e: line 3: a refund's amount can't be above zero")
+
+    write_file("e", "id,date,category,amount,Refund-Of\n{rows.replace("200,", "-200,")}")
+    expect run_command("g e --csv") == CommandResult {
+      stdout: "id,date,category,grant,amount,new\nE-1,2027-03-01,rent,Arts,450.00,450.00\n",
+    }
+  })
+}

@@ -145,6 +145,44 @@ test "a row whose refund_of looks blank is an expense, and can't be negative" {
     == "line 3: {needs_refund_of}"
 }
 
+const separators: List<Text> = [" ", "-", "_", "\u{2010}", "\u{2011}"]
+
+// These letters in any case, with any spaces, hyphens and underscores among them.
+fn heading_cell(edit rng: random.Rng, letters: Str) -> Text {
+  var heading = ""
+  for letter in "{letters} ".chars {
+    while rng.below(4) == 0 { heading.add(separators[rng.below(separators.size)]) }
+    heading.push_char(letter)
+  }
+
+  "\"{respelled(edit rng, heading)}\""
+}
+
+test "a heading is refund_of exactly when it has just those letters" (seed: u64) {
+  var rng = random.new(seed)
+  letters = each("refundof", "refund", "refundsof", "refundofid", "refund.of", "refund/of")
+  text = "id,date,category,amount,{heading_cell(edit rng, letters)}\n{rent_row}"
+  ids = read_expenses("{text}R-1,2027-01-06,Rent,0,E-1").map(cost => cost.id)
+  expect ids.join(" ") == if letters == "refundof" { "E-1" } else { "E-1 R-1" }
+}
+
+test "two headings for refund_of are refused in the expenses, and ignored elsewhere" (seed: u64) {
+  var rng = random.new(seed)
+  twice = "{heading_cell(edit rng, "refundof")},{heading_cell(edit rng, "refundof")}"
+  expect read_expenses("id,date,category,amount,{twice}\n") fails SheetError {
+    line: 1,
+    message: "two columns have the same name",
+  }
+
+  expect read_grants("refund_of,Refund of,{grant_header}") == []
+  expect read_booked("refund_of,Refund of,id,grant,amount", [], []) == []
+}
+
+test "no other heading is guessed at" {
+  expect read_expenses("i_d,date,category,amount\n") fails SheetError { line: 1, .. }
+  expect read_expenses("id,date,category,amount,a-mount,paid by,paid_by\n") == []
+}
+
 test "a negative grant is refused with no mention of refunds" {
   expect grants_error("Arts,-1,2027-01-01,2027-01-31,Rent,1") == "line 2: total can't be negative"
   expect grants_error("Arts,1,2027-01-01,2027-01-31,Rent,(1)") == "line 2: cap can't be negative"

@@ -19,7 +19,7 @@ None.
 10. Each refund comes off the expense that it names, to the cent, and off no other. The rules above
     go by what's left of the expense.
 11. The order of the rows has no effect on who pays for what.
-12. A file with no `refund_of` column is planned at just the amounts that it gives.
+12. A file with no `refund_of` column, however headed, is planned at just the amounts that it gives.
 13. A booked row that gives a date or a category never counts toward an expense with a different one.
 14. Spellings that count as the same share one total and one cap, however they're shown.
 
@@ -39,6 +39,8 @@ None.
 - A negative amount is refused unless its row has a `refund_of`, because ignoring a refund would let
   a grant pay for money that came back. So is `-0`. A `refund_of` that has only spaces or invisible
   characters is blank.
+- The hyphens that a `refund_of` heading may have are `-` and Unicode's hyphen and no-break hyphen.
+  A dash isn't one.
 - A refund's amount has one minus sign or one pair of parentheses, outside any `$`. So `$-5`, `5-`
   and `(-5)` are refused.
 - A refund is refused if another row has its id, so one that's pasted twice never comes off twice.

@@ -21,7 +21,7 @@ pub SheetError is Shown {
 // categories. After its first row, its total and dates are either the same or blank.
 pub fn read_grants(text: Str) -> List<Grant> fails SheetError {
   var grants = Map<Text, Grant>()
-  each_row(text, ["grant", "total", "start", "end", "category", "cap"], row => {
+  each_row(text, ["grant", "total", "start", "end", "category", "cap"], names.column_key, row => {
     key = names.key(row.required("grant"))
     if grants.get(key) is some(grant) {
       row.check_same_terms(grant)
@@ -45,7 +45,7 @@ pub fn read_grants(text: Str) -> List<Grant> fails SheetError {
 // expense's id in that is a refund. It comes off that expense's amount, and isn't in the list.
 pub fn read_expenses(text: Str) -> List<Expense> fails SheetError {
   var expenses = List<Expense>(), listed = List<Refund>(), lines = List<Int>()
-  each_row(text, ["id", "date", "category", "amount"], row => {
+  each_row(text, ["id", "date", "category", "amount"], expenses_column, row => {
     if row.gives("refund_of") {
       listed.push(row.refund())
       lines.push(row.reader.line)
@@ -61,6 +61,14 @@ pub fn read_expenses(text: Str) -> List<Expense> fails SheetError {
   }
 }
 
+// Any other column that's missing is refused. But if this one's heading were passed over, refunds
+// would be funded as costs.
+fn expenses_column(heading: Str) -> Text {
+  key = names.column_key(heading)
+  parts = unicode.split_where(key, mark => mark is ' ' | '_' | '-' | '\u{2010}' | '\u{2011}')
+  if parts.join("") == "refundof" { "refund_of" } else { key }
+}
+
 // Reads the columns id, grant and amount, as shares that `allocate.plan_around` accepts for these
 // grants and expenses. A mistake in those comes first, and then the first bad row. A row that gives
 // a date or a category has to give its expense's.
@@ -73,7 +81,7 @@ pub fn read_booked(text: Str, grants: [Grant], expenses: [Expense]) -> List<Shar
   expense_at = positions_by_key(expenses.map(expense => expense.id))
   grant_at = positions_by_key(grants.map(grant => grant.name))
   var booked = List<Share>(), lines = List<Int>(), unread: SheetError? = none
-  each_row(text, ["id", "grant", "amount"], row => {
+  each_row(text, ["id", "grant", "amount"], names.column_key, row => {
     booked.push(row.share(expenses, expense_at, grant_at) catch e {
       fail booking_error(e.line, row.cell("id"), row.cell("grant"), e.message)
     })
@@ -106,10 +114,11 @@ fn booking_error(line: Int, id: Str, grant: Str, problem: Str) -> SheetError {
 type Row { reader: read csv.Reader }
 
 // Columns may be in any order and any case. Other columns and blank rows are passed over.
-fn each_row(text: Str, columns: [Str], visit: fn(Row) fails SheetError) fails SheetError {
+fn each_row(text: Str, columns: [Str], column_of: fn(Str) -> Text, visit: fn(Row) fails SheetError)
+    fails SheetError {
   {
     var reader = csv.named_reader(text, ',')
-    reader.rename_columns(name => names.column_key(name))
+    reader.rename_columns(column_of)
     for column in columns {
       if not reader.names.has(column) {
         fail SheetError { line: reader.line, message: "there's no column named {column}" }

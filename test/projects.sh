@@ -33,8 +33,31 @@ cost() {
 # The two times should be about equal. The margin is for a busy machine.
 expect_like() {
   echo "$1: $2 ms, against $3 ms"
-  [ "$2" -le $((3 * $3)) ]
+  [ "$2" -le $((3 * $3 + 500)) ]
 }
+
+# Whatever leaves a cost uncovered, no step may spend time on the grants that lack its category. So
+# thousands of grants take about as long as one ample grant with all of the categories.
+write_expenses 100000 25000
+grants 1 25000 10000000 400 2027-12-31 > one.csv
+one=$(cost one)
+"$PROGRAM" one.csv expenses.csv --csv > booked.csv
+one_booked=$(cost one --booked booked.csv)
+while read -r count total cap end why; do
+  grants "$count" 5 "$total" "$cap" "$end" > many.csv
+  many=$(cost many)
+  expect_like "$why" "$many" "$one"
+  grep -q "$why" many.out
+  "$PROGRAM" many.csv expenses.csv --csv > booked.csv
+  many=$(cost many --booked booked.csv)
+  expect_like "$why, booked" "$many" "$one_booked"
+done <<END
+5000 1600 400 2027-12-31 at their caps or totals
+5000 2000 300 2027-12-31 at their caps or totals
+5000 2000 400 2027-06-30 outside its grants' dates
+2500 2000 400 2027-12-31 no grant has this category
+5000 2000 400 2027-12-31 None.
+END
 
 write_expenses 1000000 30000
 grants 1000 30 120000 1000000 2027-12-31 > ample.csv

@@ -4,6 +4,7 @@
 // more than those limits add up to. A plan that spends exactly that much is the best there is.
 import time
 import ../funding { Category, Expense, Grant, Share }
+import ./listings { Listings }
 
 pub type Limit = amount(expense: Size) | cap(grant: Size, category: Category) | total(grant: Size)
 
@@ -40,6 +41,8 @@ fn cents(grants: [Grant], expenses: [Expense], limit: Limit) -> Int {
 fn blocks_every_share(grants: [Grant], expenses: [Expense], limits: Set<Limit>) -> Bool {
   claim if result { is_every_share_blocked(grants, expenses, limits) }
 
+  listed = listings.of(grants)
+
   // Expenses with the same date and category have the same payers, so only one needs a look.
   var checked = Set<(time.Date, Category)>()
   for at, expense in expenses {
@@ -47,21 +50,25 @@ fn blocks_every_share(grants: [Grant], expenses: [Expense], limits: Set<Limit>) 
     invariant is_every_share_blocked(grants, expenses[..at], limits)
 
     if limits.has(:amount(at)) or checked.has((expense.date, expense.category)) { continue }
-    if not blocks_payers(grants, limits, expense) { return false }
+    if not blocks_payers(grants, listed, limits, expense) { return false }
     checked.add((expense.date, expense.category))
   }
 
   true
 }
 
-fn blocks_payers(grants: [Grant], limits: Set<Limit>, expense: Expense) -> Bool {
+fn blocks_payers(grants: [Grant], listed: Listings, limits: Set<Limit>, expense: Expense) -> Bool {
+  proved require listings.are_of(grants, listed)
   claim if result {
     are_payers_blocked(grants, limits, expense.date, expense.category)
   }
 
-  every at, grant in grants {
-    not grant.may_pay(expense) or limits.has(:total(at)) or limits.has(:cap(at, expense.category))
-  }
+  candidates = listed.get(expense.category) else return true
+  candidates.all(at => {
+    not grants[at].may_pay(expense)
+      or limits.has(:total(at))
+      or limits.has(:cap(at, expense.category))
+  })
 }
 
 // ## The proof

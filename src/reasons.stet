@@ -2,6 +2,7 @@
 import time
 import ../audit { Balances }
 import ../funding { Category, Expense, Grant, Share }
+import ./listings { Listings }
 
 pub table Reason | words: Str {
   no_category    | "no grant has this category"
@@ -52,6 +53,8 @@ pub fn explain(
   claim result.size == expenses.size
   claim every at, reason in result { is_explained(reason, grants, expenses, shares, at) }
 
+  listed = listings.of(grants)
+
   // Expenses with the same date and category have the same payers, so they share a reason.
   var known = Map<(time.Date, Category), Reason>(), reasons = List<Reason?>()
   for at, expense in expenses {
@@ -67,7 +70,7 @@ pub fn explain(
     }
 
     key = (expense.date, expense.category)
-    reason = known.get(key) else reason_for(grants, expenses, shares, left, expense)
+    reason = known.get(key) else reason_for(grants, listed, expenses, shares, left, expense)
     known[key] = reason
     reasons.push(reason)
   }
@@ -77,20 +80,21 @@ pub fn explain(
 
 fn reason_for(
   grants: [Grant],
+  listed: Listings,
   expenses: [Expense],
   shares: [Share],
   left: Balances,
   expense: Expense,
 ) -> Reason {
-  proved require audit.is_left(grants, expenses, shares, left)
+  proved require audit.is_left(grants, expenses, shares, left), listings.are_of(grants, listed)
   claim is_true(result, grants, expenses, shares, expense)
 
-  if not grants.any(grant => grant.caps.has(expense.category)) { return :no_category }
-  if not grants.any(grant => grant.may_pay(expense)) { return :outside_dates }
+  candidates = listed.get(expense.category) else return :no_category
+  if not candidates.any(at => grants[at].may_pay(expense)) { return :outside_dates }
 
-  has_room = any at, grant in grants {
-    left.returned[at] > 0 and grant.may_pay(expense) and left.room[at][expense.category] > 0
-  }
+  has_room = candidates.any(at => {
+    left.returned[at] > 0 and grants[at].may_pay(expense) and left.room[at][expense.category] > 0
+  })
 
   if has_room { :room_left } else { :grants_full }
 }

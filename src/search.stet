@@ -8,6 +8,7 @@ import time
 import ./flow
 import ../funding { Amount, Category, Expense, Grant, Money, Share }
 import ./limits { Limit }
+import ./listings
 import ./names
 
 // The shares, and the limits that stop any plan from spending more. Neither has been checked.
@@ -22,14 +23,15 @@ pub fn propose(grants: [Grant], expenses: [Expense]) -> Proposal {
   var network = flow.Network.new()
   grant_nodes = grants.map(_ => network.add_node())
   order = spending_order(grants)
+  turns = positions(grants.size).sorted_by(turn => order[turn])  // Each grant's place in the order.
+  listed = listings.of(grants)
 
   var all_lines = List<Line>(), pools = List<Pool>()
   for category, members in by_category(expenses) {
     var lines = List<Line>()
-    for grant in order {
-      cap = grants[grant].caps.get(category) else continue
+    for grant in listed.get(category)?.sorted_by(at => turns[at]) else [] {
       node = network.add_node()
-      _ = network.add_edge(grant_nodes[grant], node, cap.units)
+      _ = network.add_edge(grant_nodes[grant], node, grants[grant].caps[category].units)
       lines.push(Line { grant, category, node })
     }
 

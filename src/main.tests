@@ -489,12 +489,15 @@ test "a curly apostrophe doesn't double a grant, or leave a cost uncovered" with
 
     """
   expenses = "id,date,category,amount\nE-1,2027-03-01,Rent,600\nE-2,2027-03-02,Kids’ travel,900\n"
+  expected = """
+    id,date,category,grant,amount,new
+    E-1,2027-03-01,rent,Children's,600.00,0.00
+    E-2,2027-03-02,kids’ travel,Children's,300.00,300.00
+
+    """
   with_books(grants, expenses, () => {
     write_file("b", "id,grant,amount\nE-1,Children's,600.00\n")
-    rows = run_command("g e --booked b --csv").stdout.lines()
-    expect rows.size == 3
-    expect rows[1] == "E-1,2027-03-01,rent,Children's,600.00,0.00"
-    expect rows[2].starts_with("E-2,") and rows[2].ends_with(",Children's,300.00,300.00")
+    expect run_command("g e --booked b --csv") == CommandResult { stdout: expected }
   })
 }
 
@@ -508,5 +511,31 @@ test "a refund under the heading Refund of isn't funded as a cost" with scenario
     expect run_command("g e --csv") == CommandResult {
       stdout: "id,date,category,grant,amount,new\nE-1,2027-03-01,rent,Arts,450.00,450.00\n",
     }
+  })
+}
+
+test "a category is shown as its row spells it, and its spellings share one cap" with scenarios {
+  grants = """
+    grant,total,start,end,category,cap
+    Arts,900.00,2027-01-01,2027-12-31,Massnahmen,120.00
+    Arts,,,,μισθός,500.00
+
+    """
+  expenses = """
+    id,date,category,amount
+    E-1,2027-03-01,Maßnahmen,100.00
+    E-2,2027-03-02,MASSNAHMEN,50.00
+    E-3,2027-03-03,μισθός,70.00
+
+    """
+  expected = """
+    id,date,category,grant,amount,new
+    E-1,2027-03-01,maßnahmen,Arts,100.00,100.00
+    E-2,2027-03-02,massnahmen,Arts,20.00,20.00
+    E-3,2027-03-03,μισθός,Arts,70.00,70.00
+
+    """
+  with_books(grants, expenses, () => {
+    expect run_command("g e --csv") == CommandResult { stdout: expected }
   })
 }

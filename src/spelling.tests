@@ -1,5 +1,6 @@
 // Names that a person reads as the same are the same, wherever they're compared.
 import random
+import unicode
 import ./fixtures {
   expense, grant, random_booked, random_expenses, random_grants, respelled, share,
 }
@@ -167,4 +168,71 @@ test "a plan's CSV reads back whatever a caller's id, name and category are" (
   grants = [grant(each(name, ""), 9, (1, 1), [(category, 9)])]
   expenses = [expense(each(id, " "), 1, category, 5)]
   expect_csv_reads_back(grants, expenses, allocate.plan_around(grants, expenses, []))
+}
+
+// Each is written as it should be shown. The two of a pair count as one category.
+const twins: List<(Text, Text)> = [
+  ("maßnahmen", "massnahmen"),
+  ("μισθός β", "μισθόσ β"),
+  ("kids’ books", "kids' books"),
+  ("‘ohana", "'ohana"),
+  ("ofﬁce", "office"),
+  ("5 µm", "5 μm"),
+]
+
+// Adds just what's never shown: a capital, extra spaces and invisible characters.
+fn untidy_cell(edit rng: random.Rng, shown: Str) -> Text {
+  capital = shown.first_bytes(1).upper_ascii()
+  rest = shown[capital.size..].replace(" ", " {respelled(edit rng, "")}")
+  "\"{respelled(edit rng, "")}{capital}\u{ad}{rest}{respelled(edit rng, "")}\""
+}
+
+test "the report, the CSV and each message show a category as its own row spells it" (seed: u64) {
+  var rng = random.new(seed)
+  pair = twins[each(0..twins.size)]
+  (one, other) = each(pair, (pair.1, pair.0))
+  (first, second) = (untidy_cell(edit rng, one), untidy_cell(edit rng, other))
+  grants_text = "grant,total,start,end,category,cap\nA,9,2027-01-01,2027-01-01,{first},3\n"
+  grants = sheets.read_grants(grants_text)
+  expenses =
+    sheets.read_expenses("id,date,category,amount\n1,2027-01-01,{first},2\n2,2027-01-01,{second},2")
+
+  close = allocate.plan_around(grants, expenses, [])
+  expect report.render_csv(grants, expenses, close).lines()[1..]
+    == ["1,2027-01-01,{one},A,2.00,2.00", "2,2027-01-01,{other},A,1.00,1.00"]
+  expect_csv_reads_back(grants, expenses, close)
+
+  // The second expense is among the shares, and also among the uncovered costs.
+  rows = report.render(grants, expenses, close.plan).lines()
+  expect rows
+      .filter(row => row.contains(" 2.00 "))
+      .map(row => row.split_text("  ").filter(cell => not cell.is_empty())[2])
+    == [one, other, other]
+
+  expect sheets.read_grants("{grants_text}A,,,,{second},1") fails sheets.SheetError { message, .. }
+    and message == "\"A\" already has a cap on {other}"
+
+  expect sheets.read_booked(
+    "id,grant,amount,category\n2,A,1,ΜΙΣΘΌΣ",
+    grants,
+    expenses,
+  ) fails sheets.SheetError { message: mismatch, .. }
+    and mismatch.ends_with("the category is \"μισθός\", but the expense's is \"{other}\"")
+}
+
+// Changing case can depend on the letters around a character, and on its accents.
+test "a plan's CSV reads back with any character that has a case in its category" {
+  var text = "id,date,category,amount\n"
+  for code in u32(0x80)..0x2_0000 {
+    letter = Char.of(code) else continue
+    if not unicode.is_upper(letter) and unicode.fold_full("{letter}") == "{letter}" { continue }
+    text.add("{code},2027-01-01,{letter}\u{301}a{letter} {letter}\u{345}\u{323} a{letter}’,1\n")
+  }
+
+  expenses = sheets.read_expenses(text)
+  caps = Map.of(expenses, cost => (cost.category, Amount(Money.units(9_00))))
+  grants = [Grant { ..grant("A", 9_000, (1, 1), []), caps }]
+  close = allocate.plan_around(grants, expenses, [])
+  expect close.plan.shares.size == expenses.size > 1_000
+  expect_csv_reads_back(grants, expenses, close)
 }

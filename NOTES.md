@@ -1,7 +1,10 @@
 # Notes
 
 ## Open questions about the spec
-None.
+- Should every caller of the library have to give an expense's spelling? A `Category` is a key of the
+  caps, so it can't hold two spellings that are equal. `read_expenses` and `Expense(…)` keep the
+  spelling. An `Expense { … }` that's built without one still compiles, but shows `Maßnahmen` as
+  `massnahmen`. Requiring it would fix that, and make those callers change their code.
 
 ## Rules that must always hold
 1. No cost is funded twice: its shares add up to no more than the expense, to the cent.
@@ -28,7 +31,8 @@ None.
   in the spaces around them, in the kind or number of spaces between their words, or in having `‘` or
   `’` for `'`. No other mark counts as an apostrophe. They're shown as written, and a grant as on its
   first row. Two expenses with different ids are two costs, however alike, and get no warning.
-- Categories are matched in that way too, and are shown in lower case.
+- Categories are matched in that way too. Each is shown as its own row spells it, in lower case, with
+  no invisible characters and one space between words.
 - Column names are also matched in that way, except that a curly apostrophe isn't a straight one.
 - A category needs a cap. For one with no cap of its own, give the grant's total. Caps may add up to
   more or less than the total.

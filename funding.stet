@@ -8,6 +8,7 @@ pub type Money = Decimal(2)
 pub type Amount = Money where it >= 0
 
 // A kind of cost. It keeps just one spelling of its name, so Category("Rent ") == Category("rent").
+// That spelling is for matching. To show an expense's category, use `Expense.shown_category`.
 pub type Category { pub readonly name: Text }
 
 pub fn Category.new(name: Str) -> Category { Category { name: names.key(name) } }
@@ -26,7 +27,28 @@ pub data Grant {
   caps: Map<Category, Amount>,  // The only categories that it pays for, and the most for each.
 } where start <= end
 
-pub data Expense { id: Text, date: time.Date, category: Category, amount: Amount }
+pub data Expense {
+  id: Text,
+  date: time.Date,
+  category: Category,
+  amount: Amount,
+  spelling: Text? = none,  // The category as written, if its name won't do. No plan reads this.
+}
+
+// Takes the category as it's written, and keeps its spelling.
+pub fn Expense.new(id: Str, date: time.Date, written: Str, amount: Amount) -> Expense {
+  category = Category(written)
+
+  // ASCII is always shown as it's matched, and testing for that first saves a tenth of a large run.
+  is_as_named = written.is_ascii() or names.shown(written) == category.name
+  Expense { id, date, category, amount, spelling: if is_as_named { none } else { written } }
+}
+
+// A spelling is passed over unless it's of this category, since a caller may have changed that.
+pub fn Expense.shown_category(self) -> Text {
+  if @spelling is some(written) and Category(written) == @category { return names.shown(written) }
+  @category.name
+}
 
 // The part of one expense that one grant pays. Both are named by their positions in their lists.
 pub data Share { expense: Size, grant: Size, amount: Amount }

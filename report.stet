@@ -32,7 +32,7 @@ pub fn render_csv(grants: [Grant], expenses: [Expense], close: Close) -> Text {
   var text = "id,date,category,grant,amount,new\n"
   for at, share in close.plan.shares {
     expense = expenses[share.expense]
-    text.add("{csv_cell(expense.id)},{expense.date},{csv_cell(expense.category.name)},")
+    text.add("{csv_cell(expense.id)},{expense.date},{csv_cell(expense.shown_category())},")
     text.add("{csv_cell(grants[share.grant].name)},{share.amount},{close.new[at]}\n")
   }
 
@@ -118,7 +118,7 @@ fn returns_row(name: Str, ends: Str, granted: i128, returned: i128) -> List<Text
 }
 
 fn describe(expense: Expense) -> List<Text> {
-  [expense.id, "{expense.date}", expense.category.name, money(expense.amount)]
+  [expense.id, "{expense.date}", expense.shown_category(), money(expense.amount)]
 }
 
 // In cents, since the amounts of an audited plan may add up to more than an Amount can hold.

@@ -91,6 +91,16 @@ test "a CSV cell is quoted only if it has a comma, a quote or a line break" {
     == "{csv_header}{cell},2027-01-01,\"rent, heat\",{cell},1250.00,1249.50\n"
 }
 
+test "a caller's category is shown as it's spelled, unless it has since been changed" {
+  grants = [grant("Arts", 9, (1, 9), [("MASSNAHMEN", 9), ("rent", 9)])]
+  spelled = expense("E-1", 1, " Maßnahmen", 1)
+  moved = Expense { ..spelled, id: "E-2", category: funding.Category("Rent") }
+  plain = Expense { id: "E-3", date: spelled.date, category: spelled.category, amount: 1 }
+  expenses = [spelled, moved, plain]
+  rows = render_csv(grants, expenses, allocate.plan_around(grants, expenses, [])).lines()
+  expect rows[1..].map(row => row.split(',').list()[2]) == ["maßnahmen", "rent", "massnahmen"]
+}
+
 test "the CSV of a plan with no shares is just its header" {
   expect render_csv([], [], allocate.plan_around([], [], [])) == csv_header
 }

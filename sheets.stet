@@ -32,7 +32,7 @@ pub fn read_grants(text: Str) -> List<Grant> fails SheetError {
     edit grant = grants.get(key) else panic("the grant was just found or added")
     category = row.category()
     if grant.caps.has(category) {
-      fail row.error("\"{grant.name}\" already has a cap on {category}")
+      fail row.error("\"{grant.name}\" already has a cap on {row.shown_category()}")
     }
 
     grant.caps[category] = row.amount("cap")
@@ -154,12 +154,7 @@ fn Row.expense(self) -> Expense {
     fail @error("amount can't be negative, unless refund_of has the id of the expense it refunds")
   }
 
-  Expense {
-    id: @required("id"),
-    date: @date("date"),
-    category: @category(),
-    amount: @amount("amount"),
-  }
+  Expense(@required("id"), @date("date"), @required("category"), @amount("amount"))
 }
 
 fn Row.refund(self) -> Refund {
@@ -198,7 +193,7 @@ fn Row.check_same_cost(self, expense: Expense) {
 
   if @gives("category") and @category() != expense.category {
     differences.push(
-      "the category is \"{@category()}\", but the expense's is \"{expense.category}\""
+      "the category is \"{@shown_category()}\", but the expense's is \"{expense.shown_category()}\""
     )
   }
 
@@ -213,6 +208,8 @@ fn Row.position(self, column: Str, positions: Map<Text, Size>, unknown: Mistake)
 }
 
 fn Row.category(self) -> Category { Category(@required("category")) }
+
+fn Row.shown_category(self) -> Text { names.shown(@cell("category")) }
 
 fn Row.date(self, column: Str) -> time.Date {
   text = @required(column)

@@ -16,7 +16,7 @@ pub fn grant(name: Str, total: Amount, days: (Int, Int), caps: [(Text, Amount)])
 }
 
 pub fn expense(id: Str, on_day: Int, category: Str, amount: Amount) -> Expense {
-  Expense { id, date: day(on_day), category: Category(category), amount }
+  Expense(id, day(on_day), category, amount)
 }
 
 pub fn share(expense_at: Size, grant_at: Size, amount: Amount) -> Share {

@@ -10,13 +10,18 @@ pub fn key(name: Str) -> Text {
 }
 
 // No column that's read has an apostrophe, so matching those would only refuse more files.
-pub fn column_key(name: Str) -> Text {
+pub fn column_key(name: Str) -> Text { unicode.name_key(tidy(name)) }
+
+// How a category is shown. A key won't do for that, since it has ss for ß, and σ for a final ς.
+pub fn shown(name: Str) -> Text { unicode.lower(tidy(name)) }
+
+fn tidy(name: Str) -> Text {
   var visible = ""
   for character in name.chars {
     if not unicode.is_default_ignorable(character) { visible.push_char(character) }
   }
 
-  unicode.name_key(unicode.words(visible).join(" "))
+  unicode.words(visible).join(" ")
 }
 
 // Whether there's nothing to see.

@@ -145,6 +145,7 @@ spec fn are_net(expenses: [Expense], refunds: [Refund], net: [Expense]) -> Bool 
     net[at].id == expense.id
       and net[at].date == expense.date
       and net[at].category == expense.category
+      and net[at].spelling == expense.spelling
       and net[at].amount.units == expense.amount.units - refunded_on(refunds, expense.id)
   }
 }

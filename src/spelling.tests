@@ -229,7 +229,11 @@ test "a plan's CSV reads back with any character that has a case in its category
     text.add("{code},2027-01-01,{letter}\u{301}a{letter} {letter}\u{345}\u{323} a{letter}’,1\n")
   }
 
+  // A caller may build an expense with no spelling.
+  keeps_spelling = each(true, false)
   expenses = sheets.read_expenses(text)
+    .map(cost => Expense { ..cost, spelling: if keeps_spelling { cost.spelling } else { none } })
+
   caps = Map.of(expenses, cost => (cost.category, Amount(Money.units(9_00))))
   grants = [Grant { ..grant("A", 9_000, (1, 1), []), caps }]
   close = allocate.plan_around(grants, expenses, [])

@@ -22,7 +22,7 @@
 10. Each refund comes off the expense that it names, to the cent, and off no other. The rules above
     go by what's left of the expense.
 11. The order of the rows has no effect on who pays for what.
-12. A file with no `refund_of` column, however headed, is planned at just the amounts that it gives.
+12. A file with no heading that counts as `refund_of` is planned at just the amounts that it gives.
 13. A booked row that gives a date or a category never counts toward an expense with a different one.
 14. Spellings that count as the same share one total and one cap, however they're shown.
 

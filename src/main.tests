@@ -539,3 +539,150 @@ test "a category is shown as its row spells it, and its spellings share one cap"
     expect run_command("g e --csv") == CommandResult { stdout: expected }
   })
 }
+
+test "each uncovered cost is shown with its own reason" with scenarios {
+  grants = """
+    grant,total,start,end,category,cap
+    Flex,1000,2027-01-01,2027-06-30,Salaries,1000
+    Flex,,,,Rent,1000
+    Youth,1500,2027-01-01,2027-12-31,Salaries,1200
+
+    """
+  expenses = """
+    id,date,category,amount
+    E-1,2027-01-01,Salaries,1000
+    E-2,2027-06-30,Rent,1100
+    E-3,2027-07-01,Rent,50
+    E-4,2027-03-01,Catering,80.25
+
+    """
+  expected = """
+    PLAN
+    Expense  Date        Category      Cost  Paid by     Share
+    E-1      2027-01-01  salaries  1,000.00  Youth    1,000.00
+    E-2      2027-06-30  rent      1,100.00  Flex     1,000.00
+    Total                                             2,000.00
+
+    UNCOVERED COSTS
+    Expense  Date        Category      Cost  Uncovered  Why
+    E-2      2027-06-30  rent      1,100.00     100.00  its grants are at their caps or totals
+    E-3      2027-07-01  rent         50.00      50.00  outside its grants' dates
+    E-4      2027-03-01  catering     80.25      80.25  no grant has this category
+    Total                                       230.25
+
+    RETURNED TO FUNDERS
+    Grant  Ends         Granted     Spent  Returned
+    Flex   2027-06-30  1,000.00  1,000.00      0.00
+    Youth  2027-12-31  1,500.00  1,000.00    500.00
+    Total              2,500.00  2,000.00    500.00
+
+    """
+  with_books(grants, expenses, () => {
+    expect run_command("g e") == CommandResult { stdout: expected }
+  })
+}
+
+test "ties go by a grant's end and name, and by an expense's date and id" with scenarios {
+  grants = """
+    grant,total,start,end,category,cap
+    Annual,100,2027-01-01,2027-12-31,Rent,100
+    Oak,100,2027-01-01,2027-06-30,Rent,100
+    O’Brien,100,2027-01-01,2027-06-30,Rent,100
+    Trips,100,2027-01-01,2027-12-31,Travel,100
+
+    """
+  expenses = """
+    id,date,category,amount
+    E-1,2027-02-01,Rent,150
+    E-2,2027-03-02,Travel,60
+    E-9,2027-03-01,Travel,60
+    E-10,2027-03-01,Travel,60
+
+    """
+  expected = """
+    id,date,category,grant,amount,new
+    E-1,2027-02-01,rent,Oak,50.00,50.00
+    E-1,2027-02-01,rent,O’Brien,100.00,100.00
+    E-9,2027-03-01,travel,Trips,40.00,40.00
+    E-10,2027-03-01,travel,Trips,60.00,60.00
+
+    """
+  with_books(grants, expenses, () => {
+    expect run_command("g e --csv") == CommandResult { stdout: expected }
+  })
+}
+
+const one_rent: Str = """
+  id,date,category,amount
+  E-1,2027-03-01,Rent,650.25
+
+  """
+
+test "a close in which no grant pays has no table of shares, and no cost" with scenarios {
+  expected = """
+    PLAN
+    No grant pays for anything.
+
+    UNCOVERED COSTS
+    Expense  Date        Category    Cost  Uncovered  Why
+    E-1      2027-07-01  rent      650.25     650.25  outside its grants' dates
+    Total                                     650.25
+
+    RETURNED TO FUNDERS
+    Grant  Ends        Granted  Spent  Returned
+    Arts   2027-06-30   900.00   0.00    900.00
+    Total               900.00   0.00    900.00
+
+    COST OF BOOKED SHARES
+    None.
+
+    """
+  with_books(rent_grant, "id,date,category,amount\nE-1,2027-07-01,Rent,650.25\n", () => {
+    write_file("b", "id,grant,amount\n")
+    expect run_command("g e --booked b") == CommandResult { stdout: expected }
+  })
+}
+
+test "an optional cell of only invisible characters is blank" with scenarios {
+  expenses = """
+    id,date,category,amount,refund_of,Donor's,Donor’s
+    , ,,,,,
+    E-1,2027-03-01,Rent,650.25,\u{200b},,
+
+    """
+  expected = "id,date,category,grant,amount,new\nE-1,2027-03-01,rent,Arts,500.00,300.00\n"
+  with_books(rent_grant, expenses, () => {
+    write_file("b", "id,date,category,grant,amount\nE-1,\u{200b},\u{a0}\u{200b},Arts,200\n")
+    expect run_command("g e --booked b --csv") == CommandResult { stdout: expected }
+  })
+}
+
+test "a grant's total of only invisible characters isn't blank" with scenarios {
+  with_books("{rent_grant}Arts,\u{200b},,,Travel,100.00\n", one_rent, () => {
+    expect run_command("g e")
+      == refusal("g: line 3: total \"\u{200b}\" isn't an amount such as 1250.00")
+  })
+}
+
+test "a booked row that breaks a rule comes before a later one that's unreadable" with scenarios {
+  with_books(rent_grant, one_rent, () => {
+    write_file("b", "id,grant,amount\nE-1,Arts,517.25\nE-1,Arts,lots\n")
+    expect run_command("g e --booked b")
+      == refusal(`b: line 2: expense "E-1", grant "Arts": this passes the grant's cap by 17.25`)
+  })
+}
+
+test "an id that's repeated in another case comes before a missing booked file" with scenarios {
+  with_books(rent_grant, "{one_rent}e-1,2027-03-02,Rent,10.00\n", () => {
+    expect run_command("g e --booked x") == refusal(`the expense "e-1" is listed twice`)
+  })
+}
+
+test "the same booked file is refused if it's given twice" with scenarios {
+  with_books(rent_grant, one_rent, () => {
+    write_file("b", "id,grant,amount\nE-1,Arts,200\n")
+    refused = run_command("g e --booked b --booked b")
+    expect refused.exit_code == 2 and refused.stdout == ""
+    expect refused.stderr.contains("given twice")
+  })
+}

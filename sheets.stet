@@ -6,7 +6,8 @@ import time
 import unicode
 import ./allocate
 import ./audit { Mistake }
-import ./funding { Amount, Category, Expense, Grant, Money, Share }
+import ./funding { Amount, Category, Expense, Grant, Share }
+import ./src/amounts
 import ./src/ledger
 import ./src/names
 import ./src/refunds { Refund }
@@ -150,7 +151,7 @@ fn Row.check_same_terms(self, grant: Grant) {
 
 fn Row.expense(self) -> Expense {
   // This comes first, since a refund that lacks its refund_of may well lack a category too.
-  if is_negative(@cell("amount")) {
+  if amounts.is_negative(@cell("amount")) {
     fail @error("amount can't be negative, unless refund_of has the id of the expense it refunds")
   }
 
@@ -161,10 +162,13 @@ fn Row.refund(self) -> Refund {
   id = @required("id")
   _ = @date("date")
   text = @required("amount")
-  amount = parse_amount(without_sign(text))
+  amount = amounts.parse(amounts.without_sign(text))
     else fail @error("amount \"{text}\" isn't an amount such as -1250.00")
 
-  if amount > 0 and not is_negative(text) { fail @error("a refund's amount can't be above zero") }
+  if amount > 0 and not amounts.is_negative(text) {
+    fail @error("a refund's amount can't be above zero")
+  }
+
   Refund { id, expense_id: @cell("refund_of"), amount }
 }
 
@@ -218,8 +222,8 @@ fn Row.date(self, column: Str) -> time.Date {
 
 fn Row.amount(self, column: Str) -> Amount {
   text = @required(column)
-  if is_negative(text) { fail @error("{column} can't be negative") }
-  parse_amount(text) else fail @error("{column} \"{text}\" isn't an amount such as 1250.00")
+  if amounts.is_negative(text) { fail @error("{column} can't be negative") }
+  amounts.parse(text) else fail @error("{column} \"{text}\" isn't an amount such as 1250.00")
 }
 
 fn Row.required(self, column: Str) -> Text {
@@ -239,23 +243,3 @@ fn Row.cell(self, column: Str) -> Str {
 }
 
 fn Row.error(self, message: Str) -> SheetError { SheetError { line: @reader.line, message } }
-
-fn is_negative(text: Str) -> Bool { text.starts_with("-") or text.starts_with("(") }
-
-// Takes off one minus sign, or one pair of parentheses.
-fn without_sign(text: Str) -> Str {
-  text.strip_prefix("(")?.strip_suffix(")") else text.trim_prefix("-")
-}
-
-// Reads 1250, 1250.5 or $1,250.50. Money.read alone would accept too much: 1.200 may mean twelve
-// hundred, and 1.2E+11 is a number that a spreadsheet has rounded.
-fn parse_amount(text: Str) -> Amount? {
-  number = text.trim_prefix("$")
-  (whole, fraction) = number.cut('.')
-  if not number.bytes.all(byte => byte is '0'..='9' | ',' | '.') { return none }
-  if fraction is some(places) and (places.size > 2 or places.has(',')) { return none }
-
-  digits = whole.replace(",", "")
-  if whole.has(',') and (try digits.to_int()).with_commas() != whole { return none }
-  Amount.of(try Money.read(number.replace(",", "")))
-}

@@ -1,4 +1,5 @@
 import random
+import ./funding { Money }
 import ./src/fixtures {
   cents_up_to, day, expense, grant, random_expenses, random_grants, respelled, share,
 }
@@ -317,18 +318,6 @@ test "a comma outside quotes doesn't cut an amount short" {
     line: 2,
     ..,
   }
-}
-
-test "an amount that could be misread is refused" {
-  expect parse_amount(
-    each("1.200", "12,50", "0,500", "1.250,5", "1.2E+11", "$-5", "$", ".", "1.2.3")
-  ) is none
-  expect parse_amount("92233720368547758.08") is none
-}
-
-test "any amount reads back, with commas or without" (amount: Amount) {
-  expect parse_amount(amount.text()) == amount
-  expect parse_amount("${amount.text().with_commas()}") == amount
 }
 
 test "no cell makes a reader panic" (cell: Text, column: u8) {

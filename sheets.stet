@@ -1,59 +1,79 @@
 // Reads grants, expenses and booked shares from CSV, as a spreadsheet saves it.
 pub module
 
-import csv
-import time
 import unicode
 import ./allocate
 import ./audit { Mistake }
-import ./funding { Amount, Category, Expense, Grant, Share }
+import ./funding { Category, Expense, Grant, Share }
 import ./src/amounts
 import ./src/ledger
 import ./src/names
 import ./src/refunds { Refund }
+import ./src/rows { Row, each_row }
 
-pub data SheetError { line: Int, message: Text }
+// A mistake in a file: its `line`, and a `message` that says what's wrong.
+pub type SheetError = rows.SheetError
 
-pub SheetError is Shown {
-  fn text(self) -> Text { "line {@line}: {@message}" }
-}
+// ## Grants
 
 // Reads the columns grant, total, start, end, category and cap. A grant has a row for each of its
 // categories. After its first row, its total and dates are either the same or blank.
 pub fn read_grants(text: Str) -> List<Grant> fails SheetError {
   var grants = Map<Text, Grant>()
-  each_row(text, ["grant", "total", "start", "end", "category", "cap"], names.column_key, row => {
+  each_row(text, ["grant", "total", "start", "end", "category", "cap"], row => {
     key = names.key(row.required("grant"))
     if grants.get(key) is some(grant) {
-      row.check_same_terms(grant)
+      check_same_terms(row, grant)
     } else {
-      grants[key] = row.new_grant()
+      grants[key] = new_grant(row)
     }
 
     edit grant = grants.get(key) else panic("the grant was just found or added")
-    category = row.category()
-    if grant.caps.has(category) {
-      fail row.error("\"{grant.name}\" already has a cap on {row.shown_category()}")
-    }
-
-    grant.caps[category] = row.amount("cap")
+    add_cap(row, edit grant)
   })
 
   grants.values()
 }
 
+fn new_grant(row: Row) -> Grant {
+  (start, end) = (row.date("start"), row.date("end"))
+  if end < start { fail row.error("the grant ends before it starts") }
+  Grant { name: row.required("grant"), total: row.amount("total"), start, end, caps: Map() }
+}
+
+fn check_same_terms(row: Row, grant: Grant) {
+  differs = (row.has_more_than_spaces("total") and row.amount("total") != grant.total)
+    or (row.has_more_than_spaces("start") and row.date("start") != grant.start)
+    or (row.has_more_than_spaces("end") and row.date("end") != grant.end)
+  if differs {
+    fail row.error("an earlier row gives \"{grant.name}\" another total or other dates")
+  }
+}
+
+fn add_cap(row: Row, edit grant: Grant) {
+  written = row.required("category")
+  category = Category(written)
+  if grant.caps.has(category) {
+    fail row.error("\"{grant.name}\" already has a cap on {names.shown(written)}")
+  }
+
+  grant.caps[category] = row.amount("cap")
+}
+
+// ## Expenses and their refunds
+
 // Reads the columns id, date, category and amount, and refund_of if it's there. A row with an
 // expense's id in that is a refund. It comes off that expense's amount, and isn't in the list.
 pub fn read_expenses(text: Str) -> List<Expense> fails SheetError {
   var expenses = List<Expense>(), listed = List<Refund>(), lines = List<Int>()
-  each_row(text, ["id", "date", "category", "amount"], expenses_column, row => {
-    if row.gives("refund_of") {
-      listed.push(row.refund())
-      lines.push(row.reader.line)
+  each_row(text, ["id", "date", "category", "amount"], row => {
+    if row.has_visible_text("refund_of") {
+      listed.push(read_refund(row))
+      lines.push(row.line())
     } else {
-      expenses.push(row.expense())
+      expenses.push(read_expense(row))
     }
-  })
+  }, column_of: expenses_column)
 
   refunds.take_off(expenses, listed) catch bad {
     refund = listed[bad.at]
@@ -62,13 +82,40 @@ pub fn read_expenses(text: Str) -> List<Expense> fails SheetError {
   }
 }
 
-// Any other column that's missing is refused. But if this one's heading were passed over, refunds
+// Any other column that's missing is refused. But if refund_of's heading were passed over, refunds
 // would be funded as costs.
 fn expenses_column(heading: Str) -> Text {
   key = names.column_key(heading)
   parts = unicode.split_where(key, mark => mark is ' ' | '_' | '-' | '\u{2010}' | '\u{2011}')
   if parts.join("") == "refundof" { "refund_of" } else { key }
 }
+
+fn read_expense(row: Row) -> Expense {
+  // This comes first, since a refund that lacks its refund_of may well lack a category too.
+  if amounts.is_negative(row.cell("amount")) {
+    fail row.error(
+      "amount can't be negative, unless refund_of has the id of the expense it refunds"
+    )
+  }
+
+  Expense(row.required("id"), row.date("date"), row.required("category"), row.amount("amount"))
+}
+
+fn read_refund(row: Row) -> Refund {
+  id = row.required("id")
+  _ = row.date("date")
+  text = row.required("amount")
+  amount = amounts.parse(amounts.without_sign(text))
+    else fail row.error("amount \"{text}\" isn't an amount such as -1250.00")
+
+  if amount > 0 and not amounts.is_negative(text) {
+    fail row.error("a refund's amount can't be above zero")
+  }
+
+  Refund { id, expense_id: row.cell("refund_of"), amount }
+}
+
+// ## Booked shares
 
 // Reads the columns id, grant and amount, as shares that `allocate.plan_around` accepts for these
 // grants and expenses. A mistake in those comes first, and then the first bad row. A row that gives
@@ -82,12 +129,12 @@ pub fn read_booked(text: Str, grants: [Grant], expenses: [Expense]) -> List<Shar
   expense_at = positions_by_key(expenses.map(expense => expense.id))
   grant_at = positions_by_key(grants.map(grant => grant.name))
   var booked = List<Share>(), lines = List<Int>(), unread: SheetError? = none
-  each_row(text, ["id", "grant", "amount"], names.column_key, row => {
-    booked.push(row.share(expenses, expense_at, grant_at) catch e {
+  each_row(text, ["id", "grant", "amount"], row => {
+    booked.push(read_share(row, expenses, expense_at, grant_at) catch e {
       fail booking_error(e.line, row.cell("id"), row.cell("grant"), e.message)
     })
 
-    lines.push(row.reader.line)
+    lines.push(row.line())
   }) catch e {
     unread = e
   }
@@ -108,138 +155,44 @@ fn positions_by_key(listed: [Text]) -> Map<Text, Size> {
   positions
 }
 
-fn booking_error(line: Int, id: Str, grant: Str, problem: Str) -> SheetError {
-  SheetError { line, message: "expense \"{id}\", grant \"{grant}\": {problem}" }
-}
-
-type Row { reader: read csv.Reader }
-
-// Columns may be in any order and any case. Other columns and blank rows are passed over.
-fn each_row(text: Str, columns: [Str], column_of: fn(Str) -> Text, visit: fn(Row) fails SheetError)
-    fails SheetError {
-  {
-    var reader = csv.named_reader(text, ',')
-    reader.rename_columns(column_of)
-    for column in columns {
-      if not reader.names.has(column) {
-        fail SheetError { line: reader.line, message: "there's no column named {column}" }
-      }
-    }
-
-    while reader.next() {
-      if not reader.row.all(cell => cell.is_blank()) { visit(Row { reader }) }
-    }
-  } catch csv.ParseError(e) {
-    fail SheetError { line: e.line, message: "{e.kind.message()}" }
-  }
-}
-
-fn Row.new_grant(self) -> Grant {
-  (start, end) = (@date("start"), @date("end"))
-  if end < start { fail @error("the grant ends before it starts") }
-  Grant { name: @required("grant"), total: @amount("total"), start, end, caps: Map() }
-}
-
-fn Row.check_same_terms(self, grant: Grant) {
-  differs = (@has("total") and @amount("total") != grant.total)
-    or (@has("start") and @date("start") != grant.start)
-    or (@has("end") and @date("end") != grant.end)
-  if differs {
-    fail @error("an earlier row gives \"{grant.name}\" another total or other dates")
-  }
-}
-
-fn Row.expense(self) -> Expense {
-  // This comes first, since a refund that lacks its refund_of may well lack a category too.
-  if amounts.is_negative(@cell("amount")) {
-    fail @error("amount can't be negative, unless refund_of has the id of the expense it refunds")
-  }
-
-  Expense(@required("id"), @date("date"), @required("category"), @amount("amount"))
-}
-
-fn Row.refund(self) -> Refund {
-  id = @required("id")
-  _ = @date("date")
-  text = @required("amount")
-  amount = amounts.parse(amounts.without_sign(text))
-    else fail @error("amount \"{text}\" isn't an amount such as -1250.00")
-
-  if amount > 0 and not amounts.is_negative(text) {
-    fail @error("a refund's amount can't be above zero")
-  }
-
-  Refund { id, expense_id: @cell("refund_of"), amount }
-}
-
-fn Row.share(
-  self,
+fn read_share(
+  row: Row,
   expenses: [Expense],
   expense_at: Map<Text, Size>,
   grant_at: Map<Text, Size>,
 ) -> Share {
   share = Share {
-    expense: @position("id", expense_at, :unknown_expense),
-    grant: @position("grant", grant_at, :unknown_grant),
-    amount: @amount("amount"),
+    expense: find_position(row, "id", expense_at, :unknown_expense),
+    grant: find_position(row, "grant", grant_at, :unknown_grant),
+    amount: row.amount("amount"),
   }
 
-  @check_same_cost(expenses[share.expense])
+  check_same_cost(row, expenses[share.expense])
   share
 }
 
-// An export that renumbers its rows gives a booked id to another cost.
-fn Row.check_same_cost(self, expense: Expense) {
-  var differences = List<Text>()
-  if @gives("date") and @date("date") != expense.date {
-    differences.push("the date is {@date("date")}, but the expense's is {expense.date}")
-  }
-
-  if @gives("category") and @category() != expense.category {
-    differences.push(
-      "the category is \"{@shown_category()}\", but the expense's is \"{expense.shown_category()}\""
-    )
-  }
-
-  if not differences.is_empty() { fail @error(differences.join("; ")) }
-}
-
 // A caller's own id or name may be blank, so a blank cell is refused only if it matches nothing.
-fn Row.position(self, column: Str, positions: Map<Text, Size>, unknown: Mistake) -> Size {
-  if positions.get(names.key(@cell(column))) is some(at) { return at }
-  _ = @required(column)
-  fail @error("{unknown}")
+fn find_position(row: Row, column: Str, positions: Map<Text, Size>, unknown: Mistake) -> Size {
+  if positions.get(names.key(row.cell(column))) is some(at) { return at }
+  _ = row.required(column)
+  fail row.error("{unknown}")
 }
 
-fn Row.category(self) -> Category { Category(@required("category")) }
+// An export that renumbers its rows gives a booked id to another cost.
+fn check_same_cost(row: Row, expense: Expense) {
+  var differences = List<Text>()
+  if row.has_visible_text("date") and row.date("date") != expense.date {
+    differences.push("the date is {row.date("date")}, but the expense's is {expense.date}")
+  }
 
-fn Row.shown_category(self) -> Text { names.shown(@cell("category")) }
+  if row.has_visible_text("category") and Category(row.cell("category")) != expense.category {
+    (given, actual) = (names.shown(row.cell("category")), expense.shown_category())
+    differences.push("the category is \"{given}\", but the expense's is \"{actual}\"")
+  }
 
-fn Row.date(self, column: Str) -> time.Date {
-  text = @required(column)
-  time.Date.parse(text) else fail @error("{column} \"{text}\" isn't a date such as 2027-03-31")
+  if not differences.is_empty() { fail row.error(differences.join("; ")) }
 }
 
-fn Row.amount(self, column: Str) -> Amount {
-  text = @required(column)
-  if amounts.is_negative(text) { fail @error("{column} can't be negative") }
-  amounts.parse(text) else fail @error("{column} \"{text}\" isn't an amount such as 1250.00")
+fn booking_error(line: Int, id: Str, grant: Str, problem: Str) -> SheetError {
+  SheetError { line, message: "expense \"{id}\", grant \"{grant}\": {problem}" }
 }
-
-fn Row.required(self, column: Str) -> Text {
-  if not @has(column) { fail @error("{column} is blank") }
-  @cell(column)
-}
-
-// For a column that may be missing. A cell with only invisible characters looks blank, so it is.
-fn Row.gives(self, column: Str) -> Bool {
-  @reader.get(column) is some(cell) and not names.is_blank(cell)
-}
-
-fn Row.has(self, column: Str) -> Bool { not @cell(column).is_empty() }
-
-fn Row.cell(self, column: Str) -> Str {
-  unicode.trim(@reader.get(column) else panic("the header was checked for this column"))
-}
-
-fn Row.error(self, message: Str) -> SheetError { SheetError { line: @reader.line, message } }

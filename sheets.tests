@@ -1,5 +1,5 @@
 import random
-import ./funding { Money }
+import ./funding { Amount, Money }
 import ./src/fixtures {
   cents_up_to, day, expense, grant, random_expenses, random_grants, respelled, share,
 }

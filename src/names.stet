@@ -24,7 +24,9 @@ fn tidy(name: Str) -> Text {
   unicode.words(visible).join(" ")
 }
 
-// Whether there's nothing to see.
-pub fn is_blank(text: Str) -> Bool {
-  text.chars.all(character => character.is_space() or unicode.is_default_ignorable(character))
+// Whether there's anything to see.
+pub fn is_visible(text: Str) -> Bool {
+  text.chars.any(
+    character => not character.is_space() and not unicode.is_default_ignorable(character)
+  )
 }

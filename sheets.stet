@@ -117,6 +117,9 @@ fn read_refund(row: Row) -> Refund {
 
 // ## Booked shares
 
+// The rows of a booked file that have been read: each one's share, and its line.
+type BookedRows { shares: List<Share> = [], lines: List<Int> = [] }
+
 // Reads the columns id, grant and amount, as shares that `allocate.plan_around` accepts for these
 // grants and expenses. A mistake in those comes first, and then the first bad row. A row that gives
 // a date or a category has to give its expense's.
@@ -126,27 +129,40 @@ pub fn read_booked(text: Str, grants: [Grant], expenses: [Expense]) -> List<Shar
 
   allocate.check_books(grants, expenses)
 
+  var booked = BookedRows {}
+  booked.add_rows(text, grants, expenses) catch unreadable {
+    booked.check_rules(grants, expenses)  // A row above that breaks a rule comes first.
+    fail unreadable
+  }
+
+  booked.check_rules(grants, expenses)
+  booked.shares
+}
+
+// Fails at the first row that isn't a share of these grants and expenses, and keeps those above it.
+fn BookedRows.add_rows(edit self, text: Str, grants: [Grant], expenses: [Expense]) {
   expense_at = positions_by_key(expenses.map(expense => expense.id))
   grant_at = positions_by_key(grants.map(grant => grant.name))
-  var booked = List<Share>(), lines = List<Int>(), unread: SheetError? = none
   each_row(text, ["id", "grant", "amount"], row => {
-    booked.push(read_share(row, expenses, expense_at, grant_at) catch e {
+    share = read_share(row, expenses, expense_at, grant_at) catch e {
       fail booking_error(e.line, row.cell("id"), row.cell("grant"), e.message)
-    })
+    }
 
-    lines.push(row.line())
-  }) catch e {
-    unread = e
+    @shares.push(share)
+    @lines.push(row.line())
+  })
+}
+
+// Fails at the first row that repeats another, is outside its grant's terms or passes a limit.
+fn BookedRows.check_rules(self, grants: [Grant], expenses: [Expense]) {
+  proved require funding.lists_nothing_twice(grants, expenses)
+  claim if succeeds { funding.can_be_booked(grants, expenses, @shares) }
+
+  _ = ledger.check(grants, expenses, @shares) catch bad {
+    share = @shares[bad.at]
+    (id, name) = (expenses[share.expense].id, grants[share.grant].name)
+    fail booking_error(@lines[bad.at], id, name, "{bad.mistake}")
   }
-
-  // A row that breaks a rule comes before a later one that couldn't be read.
-  _ = ledger.check(grants, expenses, booked) catch bad {
-    id = expenses[booked[bad.at].expense].id
-    fail booking_error(lines[bad.at], id, grants[booked[bad.at].grant].name, "{bad.mistake}")
-  }
-
-  if unread is some(e) { fail e }
-  booked
 }
 
 fn positions_by_key(listed: [Text]) -> Map<Text, Size> {

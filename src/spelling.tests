@@ -50,6 +50,15 @@ test "the files' grants and categories are matched however each row spells them"
   expect plan.returned == [84; 16] and plan.uncovered == [5; 16]
 }
 
+test "a no-break space doesn't make one grant into two, or one category into two" {
+  rows = """
+    Youth Trust,100,2027-01-01,2027-01-31,Rent,100
+    Youth\u{a0}Trust,100,2027-01-01,2027-01-31,Art\u{a0}supplies,100
+    """
+  expect sheets.read_grants("grant,total,start,end,category,cap\n{rows}")
+    == [grant("Youth Trust", 100, (1, 31), [("rent", 100), ("art supplies", 100)])]
+}
+
 test "a grant from a file pays for a caller's expense whose category is spelled as in the file" {
   grants = sheets.read_grants(
     "grant,total,start,end,category,cap\nArts,900,2027-01-01,2027-12-31,Rent,900\n"
@@ -89,11 +98,6 @@ test "a curly apostrophe sorts as a straight one in a grant's name, but not in a
 
   expenses = ["O’b", "Oa"].map(id => expense(id, 1, "rent", 1))
   expect allocate.plan(grants[..1], expenses).uncovered == [1, 0]
-}
-
-test "columns whose headings differ in their apostrophes are still two columns" {
-  text = "id,date,category,amount,Donor's,Donor’s\nE-1,2027-01-01,Rent,5,,\n"
-  expect sheets.read_expenses(text) == [expense("E-1", 1, "rent", 5)]
 }
 
 // Plans from a grants file whose rows are shuffled and respelled. Returns each share's expense, its

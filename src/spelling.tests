@@ -1,9 +1,7 @@
 // Names that a person reads as the same are the same, wherever they're compared.
 import random
-import unicode
-import ./fixtures {
-  expense, grant, random_booked, random_expenses, random_grants, respelled, share,
-}
+import ./fixtures { expense, grant, random_expenses, random_grants, respelled, share }
+import ./round_trip { expect_csv_reads_back }
 import ../allocate
 import ../audit
 import ../funding { Amount, Expense, Grant, Money }
@@ -15,6 +13,10 @@ const names: List<Text> = [
   "e1", "e 1", "e-1", "e10", "e 1 0", "cafe", "café", "café 1", "фонд", "基金",
   "kids", "kid's", "kids'", "kid`s", "kid´s", "kidʼs",
 ]
+
+fn cell(edit rng: random.Rng, name: Str) -> Text { "\"{respelled(edit rng, name)}\"" }
+
+// ## Which names match
 
 test "an id or a name is a repeat exactly when it reads the same as another" (seed: u64) {
   var rng = random.new(seed)
@@ -33,21 +35,23 @@ test "an id or a name is a repeat exactly when it reads the same as another" (se
   }
 }
 
-fn cell(edit rng: random.Rng, name: Str) -> Text { "\"{respelled(edit rng, name)}\"" }
-
-// Each of the 16 grants has 100, and may pay 1 in each of the 16 categories.
+// Each name is a grant and a category, and every grant may pay 1 in every category. The totals and
+// the costs are larger than that uses up, so a name that was split or merged would show.
 test "the files' grants and categories are matched however each row spells them" (seed: u64) {
   var rng = random.new(seed)
+  (total, cost) = (names.size + 80, names.size + 5)
   var grants = "grant,total,start,end,category,cap\n", expenses = "id,date,category,amount\n"
   for at, category in names {
-    expenses.add("{at},2027-01-01,{cell(edit rng, category)},21\n")
+    expenses.add("{at},2027-01-01,{cell(edit rng, category)},{cost}\n")
     for name in names {
-      grants.add("{cell(edit rng, name)},100,2027-01-01,2027-01-01,{cell(edit rng, category)},1\n")
+      terms = "{total},2027-01-01,2027-01-01"
+      grants.add("{cell(edit rng, name)},{terms},{cell(edit rng, category)},1\n")
     }
   }
 
   plan = allocate.plan(sheets.read_grants(grants), sheets.read_expenses(expenses))
-  expect plan.returned == [84; 16] and plan.uncovered == [5; 16]
+  expect plan.returned == List.filled(names.size, 80)
+  expect plan.uncovered == List.filled(names.size, 5)
 }
 
 test "a no-break space doesn't make one grant into two, or one category into two" {
@@ -67,16 +71,37 @@ test "a grant from a file pays for a caller's expense whose category is spelled 
   expect allocate.plan(grants, [expense("E-1", 1, "Rent", 650)]).returned == [250]
 }
 
-// Each of the 16 grants has a category of its own, and so has one expense to pay for.
+// Each grant has a category of its own, and so has one expense to pay for.
 test "a caller's categories are matched however each grant and expense spells them" (seed: u64) {
   var rng = random.new(seed)
   grants = names.map(name => grant(name, 3, (1, 1), [(respelled(edit rng, name), 2)]))
   expenses = names.map(name => expense(name, 1, respelled(edit rng, name), 5))
-  shares = List.filled_by(16, at => share(at, at, 2))
-  expected = audit.Plan { shares, uncovered: List.filled(16, 3), returned: List.filled(16, 1) }
+  shares = List.filled_by(names.size, at => share(at, at, 2))
+  expected = audit.Plan {
+    shares,
+    uncovered: List.filled(names.size, 3),
+    returned: List.filled(names.size, 1),
+  }
+
   expect allocate.plan(grants, expenses) == expected
   expect audit.check(grants, expenses, shares) == expected
 }
+
+test "a booked row finds its expense and its grant however it spells them" (seed: u64) {
+  var rng = random.new(seed)
+  grants = names.map(name => grant(respelled(edit rng, name), 1, (1, 1), [("rent", 1)]))
+  expenses = names.map(name => expense(respelled(edit rng, name), 1, "rent", 1))
+  last = names.size - 1
+  var text = "id,grant,amount\n"
+  for at, name in names {
+    text.add("{cell(edit rng, name)},{cell(edit rng, names[last - at])},1\n")
+  }
+
+  expect sheets.read_booked(text, grants, expenses)
+    == List.filled_by(names.size, at => share(at, last - at, 1))
+}
+
+// ## Ties
 
 fn payer(rows: [Str]) -> Text {
   grants = sheets.read_grants("grant,total,start,end,category,cap\n{rows.join("\n")}")
@@ -132,47 +157,7 @@ test "the order and the spelling of a file's rows have no effect on who pays" (s
   expect shares_from_file(edit rng, grants, expenses) == shares
 }
 
-test "a booked row finds its expense and its grant however it spells them" (seed: u64) {
-  var rng = random.new(seed)
-  grants = names.map(name => grant(respelled(edit rng, name), 1, (1, 1), [("rent", 1)]))
-  expenses = names.map(name => expense(respelled(edit rng, name), 1, "rent", 1))
-  var text = "id,grant,amount\n"
-  for at, name in names {
-    text.add("{cell(edit rng, name)},{cell(edit rng, names[15 - at])},1\n")
-  }
-
-  expect sheets.read_booked(text, grants, expenses)
-    == List.filled_by(16, at => share(at, 15 - at, 1))
-}
-
-fn expect_csv_reads_back(grants: [Grant], expenses: [Expense], close: allocate.Close) {
-  booked = sheets.read_booked(report.render_csv(grants, expenses, close), grants, expenses)
-  again = allocate.plan_around(grants, expenses, booked)
-  expect booked == close.plan.shares and again.plan == close.plan and again.cost == close.cost
-  expect again.new.all(amount => amount == 0)
-}
-
-test "a plan's CSV, given back as booked, gives the same shares with nothing new" (seed: u64) {
-  var rng = random.new(seed)
-  most_cents = each(4, 300_000, allocate.max_sum.units / 40)
-  var grants = random_grants(edit rng, rng.below(8), 3, 3 * most_cents)
-  var expenses = random_expenses(edit rng, rng.below(20), 3, most_cents)
-  for edit one in grants { one.name = respelled(edit rng, "{one.name}, café") }
-  for edit one in expenses { one.id = respelled(edit rng, "\"{one.id}\"") }
-
-  booked = random_booked(edit rng, grants, expenses)
-  expect_csv_reads_back(grants, expenses, allocate.plan_around(grants, expenses, booked))
-}
-
-test "a plan's CSV reads back whatever a caller's id, name and category are" (
-  id: Text,
-  name: Text,
-  category: Text,
-) {
-  grants = [grant(each(name, ""), 9, (1, 1), [(category, 9)])]
-  expenses = [expense(each(id, " "), 1, category, 5)]
-  expect_csv_reads_back(grants, expenses, allocate.plan_around(grants, expenses, []))
-}
+// ## How a category is shown
 
 // Each is written as it should be shown. The two of a pair count as one category.
 const twins: List<(Text, Text)> = [
@@ -222,25 +207,4 @@ test "the report, the CSV and each message show a category as its own row spells
     expenses,
   ) fails sheets.SheetError { message: mismatch, .. }
     and mismatch.ends_with("the category is \"μισθός\", but the expense's is \"{other}\"")
-}
-
-// Changing case can depend on the letters around a character, and on its accents.
-test "a plan's CSV reads back with any character that has a case in its category" {
-  var text = "id,date,category,amount\n"
-  for code in u32(0x80)..0x2_0000 {
-    letter = Char.of(code) else continue
-    if not unicode.is_upper(letter) and unicode.fold_full("{letter}") == "{letter}" { continue }
-    text.add("{code},2027-01-01,{letter}\u{301}a{letter} {letter}\u{345}\u{323} a{letter}’,1\n")
-  }
-
-  // A caller may build an expense with no spelling.
-  keeps_spelling = each(true, false)
-  expenses = sheets.read_expenses(text)
-    .map(cost => Expense { ..cost, spelling: if keeps_spelling { cost.spelling } else { none } })
-
-  caps = Map.of(expenses, cost => (cost.category, Amount(Money.units(9_00))))
-  grants = [Grant { ..grant("A", 9_000, (1, 1), []), caps }]
-  close = allocate.plan_around(grants, expenses, [])
-  expect close.plan.shares.size == expenses.size > 1_000
-  expect_csv_reads_back(grants, expenses, close)
 }

@@ -161,12 +161,10 @@ pub fn plan_around(grants: [Grant], expenses: [Expense], booked: [Share]) -> Clo
 pub fn check_books(grants: [Grant], expenses: [Expense]) fails Refusal {
   claim succeeds == can_be_planned(grants, expenses)
 
-  if audit.first_repeat(grants.map(grant => grant.name)) is some(name) {
-    fail Refusal.repeated_grant(name)
-  }
-
-  if audit.first_repeat(expenses.map(expense => expense.id)) is some(id) {
-    fail Refusal.repeated_expense(id)
+  match audit.find_repeat(grants, expenses) {
+    some(:grant(name)) => fail Refusal.repeated_grant(name)
+    some(:expense(id)) => fail Refusal.repeated_expense(id)
+    none => {}
   }
 
   granted = grants.sum(grant => i128(grant.total.units))

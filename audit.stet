@@ -82,20 +82,24 @@ pub fn check(grants: [Grant], expenses: [Expense], take shares: List<Share>) -> 
       and adds_up(grants, expenses, plan)
   }
 
-  if has_repeats(grants, expenses) { return none }
+  if find_repeat(grants, expenses) is not none { return none }
 
   left = balances(grants, expenses, shares) catch _ { return none }
   Plan { shares, uncovered: left.uncovered, returned: left.returned }
 }
 
-internal fn has_repeats(grants: [Grant], expenses: [Expense]) -> Bool {
-  claim result == not funding.lists_nothing_twice(grants, expenses)
+internal type Repeat = grant(name: Text) | expense(id: Text)
 
-  first_repeat(grants.map(grant => grant.name)) is not none
-    or first_repeat(expenses.map(expense => expense.id)) is not none
+// The first grant that's listed twice, or else the first such expense.
+internal fn find_repeat(grants: [Grant], expenses: [Expense]) -> Repeat? {
+  claim (result is none) == funding.lists_nothing_twice(grants, expenses)
+
+  if first_repeat(grants.map(grant => grant.name)) is some(name) { return Repeat.grant(name) }
+  if first_repeat(expenses.map(expense => expense.id)) is some(id) { return Repeat.expense(id) }
+  none
 }
 
-internal fn first_repeat(listed: [Text]) -> Text? {
+fn first_repeat(listed: [Text]) -> Text? {
   claim (result is none) == funding.are_distinct(listed)
 
   var seen = Set<Text>()

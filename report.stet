@@ -65,7 +65,7 @@ fn audited_balances(grants: [Grant], expenses: [Expense], plan: Plan) -> Balance
 
   claim if result is some(left) { audit.is_left(grants, expenses, plan.shares, left) }
 
-  if audit.has_repeats(grants, expenses) { return none }
+  if audit.find_repeat(grants, expenses) is not none { return none }
 
   left = audit.balances(grants, expenses, plan.shares) catch _ { return none }
   if left.uncovered != plan.uncovered or left.returned != plan.returned { return none }

@@ -76,22 +76,12 @@ pub fn plan(grants: [Grant], expenses: [Expense]) -> Plan fails Refusal {
   claim succeeds == can_be_planned(grants, expenses)
 
   check_books(grants, expenses)
+  best = best_plan(grants, expenses)
 
-  proposal = search.propose(grants, expenses)
-  left = audit.balances(grants, expenses, proposal.shares) catch _ {
-    panic("the search broke a rule")
-  }
-
-  checked = Plan { shares: proposal.shares, uncovered: left.uncovered, returned: left.returned }
-  spent = cents_paid(checked.shares)
-  if limits.ceiling(grants, expenses, proposal.bottleneck) != spent {
-    panic("the search didn't show that its plan is the best")
-  }
-
-  proof audit.returned_is_unspent(grants, expenses, checked)
-  proof audit.uncovered_is_unpaid(grants, expenses, checked)
-  proof best_leaves_no_room(grants, expenses, checked.shares)
-  checked
+  proof audit.returned_is_unspent(grants, expenses, best)
+  proof audit.uncovered_is_unpaid(grants, expenses, best)
+  proof best_leaves_no_room(grants, expenses, best.shares)
+  best
 }
 
 // Like `plan`, but never moves or reduces the shares that are already booked. The grants and
@@ -137,24 +127,21 @@ pub fn plan_around(grants: [Grant], expenses: [Expense], booked: [Share]) -> Clo
   before = ledger.check(grants, expenses, booked)
 
   (open_grants, open_expenses) = remainder.books(grants, expenses, before)
-  proposal = search.propose(open_grants, open_expenses)
-  (shares, new) = ledger.combine(booked, proposal.shares)
-  left = audit.balances(grants, expenses, shares) catch _ { panic("the search broke a rule") }
-  spent = cents_paid(shares)
-  if limits.ceiling(open_grants, open_expenses, proposal.bottleneck) != spent - cents_paid(booked) {
-    panic("the search didn't show that its plan is the best")
-  }
+  rest = best_plan(open_grants, open_expenses)
+  (shares, new) = ledger.combine(booked, rest.shares)
+  proof remainder.whole_holds(grants, expenses, booked, open_grants, open_expenses, rest, shares)
 
-  checked = Plan { shares, uncovered: left.uncovered, returned: left.returned }
-  proof audit.returned_is_unspent(grants, expenses, checked)
+  whole = Plan { shares, uncovered: rest.uncovered, returned: rest.returned }
+  spent = cents_paid(shares)
+  proof audit.rows_are_ids(expenses, shares)
+  proof audit.returned_is_unspent(grants, expenses, whole)
   proof remainder.ceiling_holds(grants, expenses, booked, open_grants, open_expenses, spent)
 
   // With nothing booked, this is the plan from nothing, and there's no need to search again.
-  if booked.is_empty() { return Close { plan: checked, new, cost: 0 } }
+  if booked.is_empty() { return Close { plan: whole, new, cost: 0 } }
 
-  fresh = plan(grants, expenses)
-  proof audit.returned_is_unspent(grants, expenses, fresh)
-  Close { plan: checked, new, cost: Money.units(cents_paid(fresh.shares) - spent) }
+  fresh = best_plan(grants, expenses)
+  Close { plan: whole, new, cost: Money.units(cents_paid(fresh.shares) - spent) }
 }
 
 // Refuses just the grants and expenses that `plan` does, without making a plan.
@@ -172,6 +159,32 @@ pub fn check_books(grants: [Grant], expenses: [Expense]) fails Refusal {
   if max(granted, incurred) > max_sum.units { fail Refusal.too_much_money }
 }
 
+// The search isn't trusted. Its shares are audited, and have to reach a ceiling that no plan
+// passes.
+fn best_plan(grants: [Grant], expenses: [Expense]) -> Plan {
+  proved require funding.lists_nothing_twice(grants, expenses)
+  claim funding.is_allowed(grants, expenses, result.shares)
+    and funding.pays_no_id_twice(expenses, result.shares)
+    and audit.adds_up(grants, expenses, result)
+
+  claim funding.is_ceiling(grants, expenses, funding.paid(result.shares))
+
+  proposal = search.propose(grants, expenses)
+  left = audit.balances(grants, expenses, proposal.shares) catch _ {
+    panic("the search broke a rule")
+  }
+
+  if limits.ceiling(grants, expenses, proposal.bottleneck) != cents_paid(proposal.shares) {
+    panic("the search didn't show that its plan is the best")
+  }
+
+  Plan { shares: proposal.shares, uncovered: left.uncovered, returned: left.returned }
+}
+
+fn cents_paid(shares: [Share]) -> Int { shares.sum(share => share.amount.units) }
+
+// ## The rules, as claims use them
+
 pub spec fn can_be_planned(grants: [Grant], expenses: [Expense]) -> Bool {
   funding.lists_nothing_twice(grants, expenses)
     and grants.sum(grant => grant.total.units) <= max_sum.units
@@ -188,7 +201,9 @@ spec fn is_least_unspent(grants: [Grant], expenses: [Expense], cents: Int) -> Bo
     }
 }
 
-fn cents_paid(shares: [Share]) -> Int { shares.sum(share => share.amount.units) }
+spec fn cents_in(amounts: [Amount]) -> Int { amounts.sum(amount => amount.units) }
+
+// ## The proof
 
 // A close's shares, given back as booked, are accepted, and give the same shares with nothing new.
 // This is only here to be proved.
@@ -244,5 +259,3 @@ proof fn one_more_cent(grants: [Grant], expenses: [Expense], shares: [Share], ce
   better = funding.Rival { shares: shares + [cent] }
   prove not funding.is_allowed(grants, expenses, better.shares)
 }
-
-spec fn cents_in(amounts: [Amount]) -> Int { amounts.sum(amount => amount.units) }

@@ -199,7 +199,7 @@ spec fn passes_by(cents: Int, limit: Amount, excess: Amount) -> Bool {
 }
 
 // When no id is repeated, what's paid under an id is what's paid for its one row.
-proof fn rows_are_ids(expenses: [Expense], shares: [Share]) {
+internal proof fn rows_are_ids(expenses: [Expense], shares: [Share]) {
   require funding.are_distinct(expenses.map(expense => expense.id))
   claim every at, expense in expenses {
     funding.paid_for_id(expenses, shares, expense.id) == funding.paid_for(shares, at)

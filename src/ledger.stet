@@ -52,18 +52,20 @@ fn find_repeat(shares: [Share]) -> Size? {
 // Returns one share for each expense and grant, in a plan's order, and the part of each that's new.
 pub fn combine(booked: [Share], added: [Share]) -> (List<Share>, List<Amount>) {
   claim funding.keeps_booked(result.0, booked) and is_itemized(result.0, result.1, booked)
+  claim is_merged(result.0, booked, added)
 
   whole = by_pair(booked + added)
   new = by_pair(added)
   pairs = whole.keys().sorted()
   shares = pairs.map(pair => Share { expense: pair.0, grant: pair.1, amount: whole[pair] })
-  prove every kept in booked {
-    funding.paid_on(shares, kept.expense, kept.grant) >= kept.amount.units
+  prove every share in shares { share.amount == whole[(share.expense, share.grant)] }
+  prove every pair, _ in whole {
+    any share in shares { (share.expense, share.grant) == pair }
   } by {
-    if whole.get((kept.expense, kept.grant)) is some(amount) {
-      prove pairs.has((kept.expense, kept.grant))
-    }
+    prove pairs.has(pair)
   }
+
+  proof pays_as_mapped(shares, whole)
 
   (shares, pairs.map(pair => new.get(pair) else 0))
 }
@@ -75,11 +77,21 @@ pub spec fn is_itemized(shares: [Share], new: [Amount], booked: [Share]) -> Bool
   }
 }
 
+// Whether each expense and grant has what the two lists pay together, and no share is empty.
+pub spec fn is_merged(shares: [Share], booked: [Share], added: [Share]) -> Bool {
+  (every share in shares { share.amount > 0 }) and every expense: Int, grant: Int {
+    funding.paid_on(shares, expense, grant)
+      == funding.paid_on(booked, expense, grant) + funding.paid_on(added, expense, grant)
+  }
+}
+
 // Leaves out the pairs for which nothing is paid.
 fn by_pair(shares: [Share]) -> Map<Pair, Amount> {
   claim every pair: Pair {
     (result.get(pair)?.units else 0) == funding.paid_on(shares, pair.0, pair.1)
   }
+
+  claim every _, amount in result { amount > 0 }
 
   var amounts = Map<Pair, Amount>()
   for share in shares {
@@ -89,4 +101,20 @@ fn by_pair(shares: [Share]) -> Map<Pair, Amount> {
   }
 
   amounts
+}
+
+// Shares that are a map's entries, each once, pay just what it says.
+proof fn pays_as_mapped(shares: [Share], amounts: Map<Pair, Amount>) {
+  require funding.has_no_pair_twice(shares)
+  require every share in shares { amounts.get((share.expense, share.grant)) == share.amount }
+  claim every pair: Pair {
+    funding.paid_on(shares, pair.0, pair.1)
+      == if any share in shares { (share.expense, share.grant) == pair } {
+        amounts.get(pair)?.units else 0
+      } else {
+        0
+      }
+  }
+
+  if not shares.is_empty() { pays_as_mapped(shares[..shares.size - 1], amounts) }
 }

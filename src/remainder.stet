@@ -1,7 +1,8 @@
 // The books that booked shares leave, and why the best plan for those is the best around the
 // shares.
-import ../audit { Balances }
+import ../audit { Balances, Plan }
 import ../funding { Category, Expense, Grant, Money, Rival, Share }
+import ./ledger
 
 // The same grants and expenses, with only the totals, caps and costs that are left.
 pub fn books(grants: [Grant], expenses: [Expense], left: Balances) -> (List<Grant>, List<Expense>) {
@@ -39,6 +40,66 @@ spec fn are_left(
             and room.units == cap.units - funding.paid_in(expenses, booked, at, category)
         }
     }
+}
+
+// Add the booked shares to a plan for what they leave, and the whole keeps every rule, and leaves
+// just what that plan does.
+pub proof fn whole_holds(
+  grants: [Grant],
+  expenses: [Expense],
+  booked: [Share],
+  open_grants: [Grant],
+  open_expenses: [Expense],
+  rest: Plan,
+  whole: [Share],
+) {
+  require funding.is_allowed(grants, expenses, booked)
+  require are_left(grants, expenses, booked, open_grants, open_expenses)
+  require funding.is_allowed(open_grants, open_expenses, rest.shares)
+  require audit.adds_up(open_grants, open_expenses, rest)
+  require funding.has_no_pair_twice(whole), ledger.is_merged(whole, booked, rest.shares)
+  claim funding.is_allowed(grants, expenses, whole)
+  claim audit.is_uncovered(expenses, whole, rest.uncovered)
+  claim audit.is_returned(grants, whole, rest.returned)
+  claim funding.paid(whole) == funding.paid(booked) + funding.paid(rest.shares)
+
+  merged_is_sum(grants, expenses, whole, booked, rest.shares)
+  prove every at: Int, category: Category {
+    funding.paid_in(open_expenses, rest.shares, at, category)
+      == funding.paid_in(expenses, rest.shares, at, category)
+  }
+}
+
+// Take the merged shares out of the two lists, and nothing is left.
+proof fn merged_is_sum(
+  grants: [Grant],
+  expenses: [Expense],
+  whole: [Share],
+  part: [Share],
+  rest: [Share],
+) {
+  require funding.pays_only_eligible_costs(grants, expenses, part)
+  require funding.pays_only_eligible_costs(grants, expenses, rest)
+  require funding.has_no_pair_twice(whole), ledger.is_merged(whole, part, rest)
+  claim is_sum(expenses, whole, part, rest)
+  claim funding.pays_only_eligible_costs(grants, expenses, whole)
+
+  both = part + rest
+  prove is_sum(expenses, both, part, rest)
+  prove every share in whole {
+    funding.paid_on(whole, share.expense, share.grant) >= share.amount.units
+  }
+
+  less_all_subtracts(grants, expenses, both, whole)
+  extra = less_all(both, whole)
+  prove every share in extra {
+    funding.paid_on(extra, share.expense, share.grant) >= share.amount.units
+  }
+
+  prove every share in extra { share.amount == 0 }
+  prove every share in whole {
+    any other in both { funding.is_same_pair(other, share) }
+  }
 }
 
 // Take the booked shares out of any plan that keeps them, and the rest is a plan for what they

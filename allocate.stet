@@ -129,11 +129,11 @@ pub fn plan_around(grants: [Grant], expenses: [Expense], booked: [Share]) -> Clo
   (open_grants, open_expenses) = remainder.books(grants, expenses, before)
   rest = best_plan(open_grants, open_expenses)
   (shares, new) = ledger.combine(booked, rest.shares)
+  spent = cents_paid(shares)
   proof remainder.whole_holds(grants, expenses, booked, open_grants, open_expenses, rest, shares)
+  proof audit.rows_are_ids(expenses, shares)
 
   whole = Plan { shares, uncovered: rest.uncovered, returned: rest.returned }
-  spent = cents_paid(shares)
-  proof audit.rows_are_ids(expenses, shares)
   proof audit.returned_is_unspent(grants, expenses, whole)
   proof remainder.ceiling_holds(grants, expenses, booked, open_grants, open_expenses, spent)
 
@@ -159,8 +159,7 @@ pub fn check_books(grants: [Grant], expenses: [Expense]) fails Refusal {
   if max(granted, incurred) > max_sum.units { fail Refusal.too_much_money }
 }
 
-// The search isn't trusted. Its shares are audited, and have to reach a ceiling that no plan
-// passes.
+// The search's shares are audited, and have to reach a ceiling that no plan can pass.
 fn best_plan(grants: [Grant], expenses: [Expense]) -> Plan {
   proved require funding.lists_nothing_twice(grants, expenses)
   claim funding.is_allowed(grants, expenses, result.shares)

@@ -104,6 +104,7 @@ fn first_repeat(listed: [Text]) -> Text? {
 
   var seen = Set<Text>()
   for at, name in listed {
+    // The set has every earlier key, and no others.
     invariant every earlier in 0..at { seen.has(names.key(listed[earlier])) }
     invariant every key in seen {
       any earlier in 0..at { names.key(listed[earlier]) == key }

@@ -38,6 +38,7 @@ fn find_repeat(shares: [Share]) -> Size? {
 
   var seen = Set<Pair>()
   for at, share in shares {
+    // The set has every earlier pair, and no others.
     invariant every other in shares[..at] { seen.has((other.expense, other.grant)) }
     invariant every pair in seen {
       any other in shares[..at] { (other.expense, other.grant) == pair }
@@ -58,11 +59,8 @@ pub fn combine(booked: [Share], added: [Share]) -> (List<Share>, List<Amount>) {
   new = by_pair(added)
   pairs = whole.keys().sorted()
   shares = pairs.map(pair => Share { expense: pair.0, grant: pair.1, amount: whole[pair] })
-  prove every share in shares { share.amount == whole[(share.expense, share.grant)] }
   prove every pair, _ in whole {
     any share in shares { (share.expense, share.grant) == pair }
-  } by {
-    prove pairs.has(pair)
   }
 
   proof pays_as_mapped(shares, whole)

@@ -47,6 +47,8 @@ fn blocks_every_share(grants: [Grant], expenses: [Expense], limits: Set<Limit>) 
   var checked = Set<(time.Date, Category)>()
   for at, expense in expenses {
     invariant every key in checked { are_payers_blocked(grants, limits, key.0, key.1) }
+
+    // The claim holds for the expenses so far.
     invariant is_every_share_blocked(grants, expenses[..at], limits)
 
     if limits.has(:amount(at)) or checked.has((expense.date, expense.category)) { continue }

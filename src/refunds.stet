@@ -104,8 +104,6 @@ fn owners_by_key(expenses: [Expense], refunds: [Refund]) -> Map<Text, Owner> fai
     invariant have_own_ids(expenses, refunds[..at])
 
     key = names.key(refund.id)
-    prove if owners.get(key) is some(:several_expenses) { is_expense(expenses, key) }
-    prove if owners.get(key) is some(:expense(_)) { is_expense(expenses, key) }
     prove owners.has(key) == repeats_an_id(expenses, refunds, at)
     if owners.has(key) { fail BadRefund { at, mistake: :repeated_id } }
     owners[key] = :refund

@@ -10,25 +10,28 @@ import ./src/reasons { Reason }
 // The plan may be any that `allocate.plan` or `audit.check` gives for these grants and expenses.
 // Anyone can build or change a Plan, so it's audited again, and any other one panics.
 pub fn render(grants: [Grant], expenses: [Expense], plan: Plan) -> Text {
-  tables(grants, expenses, plan, none)
+  left = audit_or_panic(grants, expenses, plan)
+  tables(grants, expenses, plan, left, [share_column(plan)])
 }
 
 // Also shows what's new, and what the booked shares cost. The close has to be the one that
 // `allocate.plan_around` gave for these grants and expenses, and its plan is audited again.
 pub fn render_close(grants: [Grant], expenses: [Expense], close: Close) -> Text {
+  left = audit_or_panic(grants, expenses, close.plan)
+  columns = [share_column(close.plan), Column { heading: "New", amounts: close.new }]
   cost = if close.cost == 0 {
     "None."
   } else {
-    "A plan from nothing would return {money(close.cost)} less."
+    "A plan from nothing would return {money(close.cost.units)} less."
   }
 
-  "{tables(grants, expenses, close.plan, close.new[..])}\nCOST OF BOOKED SHARES\n{cost}\n"
+  "{tables(grants, expenses, close.plan, left, columns)}\nCOST OF BOOKED SHARES\n{cost}\n"
 }
 
 // Just the plan's rows, which `sheets.read_booked` reads at the next close. The close is audited as
 // in `render_close`.
 pub fn render_csv(grants: [Grant], expenses: [Expense], close: Close) -> Text {
-  _ = audited_balances(grants, expenses, close.plan) else panic("the plan doesn't pass the audit")
+  _ = audit_or_panic(grants, expenses, close.plan)
   var text = "id,date,category,grant,amount,new\n"
   for at, share in close.plan.shares {
     expense = expenses[share.expense]
@@ -47,14 +50,10 @@ fn csv_cell(text: Str) -> Text {
   "\"{text.replace("\"", "\"\"")}\""
 }
 
-fn tables(grants: [Grant], expenses: [Expense], plan: Plan, new: [Amount]?) -> Text {
-  left = audited_balances(grants, expenses, plan) else panic("the plan doesn't pass the audit")
-  why = reasons.explain(grants, expenses, plan.shares, left)
-  [
-    "PLAN\n{shares_table(grants, expenses, plan, new)}",
-    "UNCOVERED COSTS\n{uncovered_table(expenses, plan, why)}",
-    "RETURNED TO FUNDERS\n{returns_table(grants, plan)}",
-  ].join("\n")
+// ## The audit
+
+fn audit_or_panic(grants: [Grant], expenses: [Expense], plan: Plan) -> Balances {
+  audited_balances(grants, expenses, plan) else panic("the plan doesn't pass the audit")
 }
 
 fn audited_balances(grants: [Grant], expenses: [Expense], plan: Plan) -> Balances? {
@@ -72,22 +71,47 @@ fn audited_balances(grants: [Grant], expenses: [Expense], plan: Plan) -> Balance
   left
 }
 
-fn shares_table(grants: [Grant], expenses: [Expense], plan: Plan, new: [Amount]?) -> Text {
+// ## The tables
+
+// A column at the right of the plan's table. It has an amount for each share, and their total.
+type Column { heading: Text, amounts: List<Amount> }
+
+fn share_column(plan: Plan) -> Column {
+  Column { heading: "Share", amounts: plan.shares.map(share => share.amount) }
+}
+
+fn tables(
+  grants: [Grant],
+  expenses: [Expense],
+  plan: Plan,
+  left: Balances,
+  columns: [Column],
+) -> Text {
+  proved require audit.is_left(grants, expenses, plan.shares, left)
+
+  why = reasons.explain(grants, expenses, plan.shares, left)
+  [
+    "PLAN\n{shares_table(grants, expenses, plan, columns)}",
+    "UNCOVERED COSTS\n{uncovered_table(expenses, plan, why)}",
+    "RETURNED TO FUNDERS\n{returns_table(grants, plan)}",
+  ].join("\n")
+}
+
+fn shares_table(grants: [Grant], expenses: [Expense], plan: Plan, columns: [Column]) -> Text {
   if plan.shares.is_empty() { return "No grant pays for anything.\n" }
 
-  var rows: List<List<Text>> = [["Expense", "Date", "Category", "Cost", "Paid by", "Share"]]
-  for share in plan.shares {
-    rows.push(describe(expenses[share.expense]) + [grants[share.grant].name, money(share.amount)])
+  headings = columns.map(column => column.heading)
+  var rows: List<List<Text>> = [["Expense", "Date", "Category", "Cost", "Paid by"] + headings]
+  for at, share in plan.shares {
+    var row = describe(expenses[share.expense])
+    row.push(grants[share.grant].name)
+    for column in columns { row.push(money(column.amounts[at].units)) }
+    rows.push(row)
   }
 
-  rows.push(["Total", "", "", "", "", cents_text(total(plan.shares.map(share => share.amount)))])
-  if new is some(parts) {
-    rows[0].push("New")
-    for at, part in parts { rows[at + 1].push(money(part)) }
-    rows[parts.size + 1].push(cents_text(total(parts)))
-  }
-
-  unicode.format_table(rows, [:left, :left, :left, :right, :left, :right, :right])
+  rows.push(["Total", "", "", "", ""] + columns.map(column => money(total(column.amounts))))
+  alignments = columns.map(_ => unicode.Align.right)
+  unicode.format_table(rows, [:left, :left, :left, :right, :left] + alignments)
 }
 
 fn uncovered_table(expenses: [Expense], plan: Plan, why: [Reason?]) -> Text {
@@ -96,10 +120,10 @@ fn uncovered_table(expenses: [Expense], plan: Plan, why: [Reason?]) -> Text {
   var rows: List<List<Text>> = [["Expense", "Date", "Category", "Cost", "Uncovered", "Why"]]
   for at, expense in expenses {
     reason = why[at] else continue
-    rows.push(describe(expense) + [money(plan.uncovered[at]), reason.words])
+    rows.push(describe(expense) + [money(plan.uncovered[at].units), reason.words])
   }
 
-  rows.push(["Total", "", "", "", cents_text(total(plan.uncovered))])
+  rows.push(["Total", "", "", "", money(total(plan.uncovered))])
   unicode.format_table(rows, [:left, :left, :left, :right, :right, :left])
 }
 
@@ -114,11 +138,11 @@ fn returns_table(grants: [Grant], plan: Plan) -> Text {
 }
 
 fn returns_row(name: Str, ends: Str, granted: i128, returned: i128) -> List<Text> {
-  [name, ends, cents_text(granted), cents_text(granted - returned), cents_text(returned)]
+  [name, ends, money(granted), money(granted - returned), money(returned)]
 }
 
 fn describe(expense: Expense) -> List<Text> {
-  [expense.id, "{expense.date}", expense.shown_category(), money(expense.amount)]
+  [expense.id, "{expense.date}", expense.shown_category(), money(expense.amount.units)]
 }
 
 // In cents, since the amounts of an audited plan may add up to more than an Amount can hold.
@@ -129,10 +153,12 @@ fn total(amounts: [Amount]) -> i128 {
   amounts.sum(amount => i128(amount.units))
 }
 
-fn money(amount: Amount) -> Text { amount.text().with_commas() }
-
-fn cents_text(cents: i128) -> Text {
+// Takes cents, so that it serves for totals too. Padding the digits is quicker than dividing.
+fn money(cents: i128) -> Text {
   require cents >= 0
 
-  "{cents / 100}.{Int(cents % 100).zero_pad(2)}".with_commas()
+  var digits = "{cents}"
+  while digits.size < 3 { digits.insert(0, "0") }
+  digits.insert(digits.size - 2, ".")
+  digits.with_commas()
 }

@@ -3,7 +3,7 @@ pub module
 
 import ./audit { BadShare, Plan }
 import ./funding { Amount, Expense, Grant, Money, Share }
-import ./src/ledger
+import ./src/bookings
 import ./src/limits
 import ./src/remainder
 import ./src/search
@@ -108,7 +108,7 @@ pub fn plan_around(grants: [Grant], expenses: [Expense], booked: [Share]) -> Clo
   }
 
   // There's one share for each expense and grant, and what's new is the part that wasn't booked.
-  claim if succeeds { ledger.is_itemized(result.plan.shares, result.new, booked) }
+  claim if succeeds { bookings.is_itemized(result.plan.shares, result.new, booked) }
 
   // The cost is exactly how much less the best plan from nothing returns.
   claim if succeeds {
@@ -120,15 +120,16 @@ pub fn plan_around(grants: [Grant], expenses: [Expense], booked: [Share]) -> Clo
     == (can_be_planned(grants, expenses) and funding.can_be_booked(grants, expenses, booked))
 
   claim if fails BadShare { at, mistake } {
-    can_be_planned(grants, expenses) and ledger.is_first_bad(grants, expenses, booked, at, mistake)
+    can_be_planned(grants, expenses)
+      and bookings.is_first_bad(grants, expenses, booked, at, mistake)
   }
 
   check_books(grants, expenses)
-  before = ledger.check(grants, expenses, booked)
+  before = bookings.check(grants, expenses, booked)
 
   (open_grants, open_expenses) = remainder.books(grants, expenses, before)
   rest = best_plan(open_grants, open_expenses)
-  (shares, new) = ledger.combine(booked, rest.shares)
+  (shares, new) = bookings.combine(booked, rest.shares)
   spent = cents_paid(shares)
   proof remainder.whole_holds(grants, expenses, booked, open_grants, open_expenses, rest, shares)
   proof audit.rows_are_ids(expenses, shares)

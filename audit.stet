@@ -99,15 +99,15 @@ internal fn find_repeat(grants: [Grant], expenses: [Expense]) -> Repeat? {
   none
 }
 
-fn first_repeat(listed: [Text]) -> Text? {
-  claim (result is none) == funding.are_distinct(listed)
+fn first_repeat(ids_or_names: [Text]) -> Text? {
+  claim (result is none) == funding.are_distinct(ids_or_names)
 
   var seen = Set<Text>()
-  for at, name in listed {
+  for at, name in ids_or_names {
     // The set has every earlier key, and no others.
-    invariant every earlier in 0..at { seen.has(names.key(listed[earlier])) }
+    invariant every earlier in 0..at { seen.has(names.key(ids_or_names[earlier])) }
     invariant every key in seen {
-      any earlier in 0..at { names.key(listed[earlier]) == key }
+      any earlier in 0..at { names.key(ids_or_names[earlier]) == key }
     }
 
     if not seen.add(names.key(name)) { return name }

@@ -6,7 +6,7 @@ import ./allocate
 import ./audit { Mistake }
 import ./funding { Category, Expense, Grant, Share }
 import ./src/amounts
-import ./src/ledger
+import ./src/bookings
 import ./src/names
 import ./src/refunds { Refund }
 import ./src/rows { Row, each_row }
@@ -65,18 +65,18 @@ fn add_cap(row: Row, edit grant: Grant) {
 // Reads the columns id, date, category and amount, and refund_of if it's there. A row with an
 // expense's id in that is a refund. It comes off that expense's amount, and isn't in the list.
 pub fn read_expenses(text: Str) -> List<Expense> fails SheetError {
-  var expenses = List<Expense>(), listed = List<Refund>(), lines = List<Int>()
+  var expenses = List<Expense>(), refund_rows = List<Refund>(), lines = List<Int>()
   each_row(text, ["id", "date", "category", "amount"], row => {
     if row.has_visible_text("refund_of") {
-      listed.push(read_refund(row))
+      refund_rows.push(read_refund(row))
       lines.push(row.line())
     } else {
       expenses.push(read_expense(row))
     }
   }, column_of: expenses_column)
 
-  refunds.take_off(expenses, listed) catch bad {
-    refund = listed[bad.at]
+  refunds.take_off(expenses, refund_rows) catch bad {
+    refund = refund_rows[bad.at]
     message = "refund \"{refund.id}\" of \"{refund.expense_id}\": {bad.mistake}"
     fail SheetError { line: lines[bad.at], message }
   }
@@ -85,7 +85,7 @@ pub fn read_expenses(text: Str) -> List<Expense> fails SheetError {
 // Any other column that's missing is refused. But if refund_of's heading were passed over, refunds
 // would be funded as costs.
 fn expenses_column(heading: Str) -> Text {
-  key = names.column_key(heading)
+  key = names.heading_key(heading)
   parts = unicode.split_where(key, mark => mark is ' ' | '_' | '-' | '\u{2010}' | '\u{2011}')
   if parts.join("") == "refundof" { "refund_of" } else { key }
 }
@@ -158,16 +158,16 @@ fn BookedRows.check_rules(self, grants: [Grant], expenses: [Expense]) {
   proved require funding.lists_nothing_twice(grants, expenses)
   claim if succeeds { funding.can_be_booked(grants, expenses, @shares) }
 
-  _ = ledger.check(grants, expenses, @shares) catch bad {
+  _ = bookings.check(grants, expenses, @shares) catch bad {
     share = @shares[bad.at]
     (id, name) = (expenses[share.expense].id, grants[share.grant].name)
     fail booking_error(@lines[bad.at], id, name, "{bad.mistake}")
   }
 }
 
-fn positions_by_key(listed: [Text]) -> Map<Text, Size> {
+fn positions_by_key(ids_or_names: [Text]) -> Map<Text, Size> {
   var positions = Map<Text, Size>()
-  for at, name in listed { positions[names.key(name)] = at }
+  for at, name in ids_or_names { positions[names.key(name)] = at }
   positions
 }
 

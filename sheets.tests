@@ -324,8 +324,8 @@ fn refund_cell(edit rng: random.Rng, amount: Amount) -> Text {
   }
 }
 
-// A ledger whose refunds leave just these expenses. It's made by adding, and its rows are shuffled.
-fn ledger_leaving(edit rng: random.Rng, expenses: [Expense], most_cents: Int) -> Text {
+// A file whose refunds leave just these expenses. It's made by adding, and its rows are shuffled.
+fn refunded_file(edit rng: random.Rng, expenses: [Expense], most_cents: Int) -> Text {
   var rows = List<List<Text>>()
   for cost in expenses {
     var gross = cost.amount
@@ -349,12 +349,12 @@ fn payments(grants: [Grant], expenses: [Expense]) -> List<(Text, Size, Amount)> 
   shares.map(paid => (expenses[paid.expense].id, paid.grant, paid.amount)).sorted()
 }
 
-test "a ledger with refunds, in any order, is planned like one corrected by hand" (seed: u64) {
+test "a file with refunds, in any order, is planned like one corrected by hand" (seed: u64) {
   var rng = random.new(seed)
   most_cents = each(3, 500_000, allocate.max_sum.units / 40)
   grants = random_grants(edit rng, rng.below(8), 3, 3 * most_cents)
   corrected = random_expenses(edit rng, rng.below(20), 3, most_cents)
-  netted = read_expenses(ledger_leaving(edit rng, corrected, most_cents))
+  netted = read_expenses(refunded_file(edit rng, corrected, most_cents))
   expect netted.sorted_by(cost => cost.id) == corrected.sorted_by(cost => cost.id)
   expect payments(grants, netted) == payments(grants, corrected)
 }

@@ -15,12 +15,12 @@ pub fn ceiling(grants: [Grant], expenses: [Expense], limits: Set<Limit>) -> Int?
 
   if not blocks_every_share(grants, expenses, limits) { return none }
 
-  listed = limits.keys()
-  most = listed.sum(limit => cents(grants, expenses, limit))
+  limit_list = limits.keys()
+  most = limit_list.sum(limit => cents(grants, expenses, limit))
   prove every rival: funding.Rival {
     if funding.is_allowed(grants, expenses, rival.shares) { funding.paid(rival.shares) <= most }
   } by {
-    limits_bound_spending(grants, expenses, limits, listed, rival.shares)
+    limits_bound_spending(grants, expenses, limits, limit_list, rival.shares)
   }
 
   most
@@ -41,7 +41,7 @@ fn cents(grants: [Grant], expenses: [Expense], limit: Limit) -> Int {
 fn blocks_every_share(grants: [Grant], expenses: [Expense], limits: Set<Limit>) -> Bool {
   claim if result { is_every_share_blocked(grants, expenses, limits) }
 
-  listed = listings.of(grants)
+  grant_index = listings.of(grants)
 
   // Expenses with the same date and category have the same payers, so only one needs a look.
   var checked = Set<(time.Date, Category)>()
@@ -52,20 +52,25 @@ fn blocks_every_share(grants: [Grant], expenses: [Expense], limits: Set<Limit>) 
     invariant is_every_share_blocked(grants, expenses[..at], limits)
 
     if limits.has(:amount(at)) or checked.has((expense.date, expense.category)) { continue }
-    if not blocks_payers(grants, listed, limits, expense) { return false }
+    if not blocks_payers(grants, grant_index, limits, expense) { return false }
     checked.add((expense.date, expense.category))
   }
 
   true
 }
 
-fn blocks_payers(grants: [Grant], listed: Listings, limits: Set<Limit>, expense: Expense) -> Bool {
-  proved require listings.are_of(grants, listed)
+fn blocks_payers(
+  grants: [Grant],
+  grant_index: Listings,
+  limits: Set<Limit>,
+  expense: Expense,
+) -> Bool {
+  proved require listings.are_of(grants, grant_index)
   claim if result {
     are_payers_blocked(grants, limits, expense.date, expense.category)
   }
 
-  candidates = listed.get(expense.category) else return true
+  candidates = grant_index.get(expense.category) else return true
   candidates.all(at => {
     not grants[at].may_pay(expense)
       or limits.has(:total(at))
@@ -119,36 +124,43 @@ proof fn limits_bound_spending(
   grants: [Grant],
   expenses: [Expense],
   limits: Set<Limit>,
-  listed: [Limit],
+  limit_list: [Limit],
   shares: [Share],
 ) {
   require funding.is_allowed(grants, expenses, shares)
   require is_every_share_blocked(grants, expenses, limits)
-  require every limit in limits { listed.has(limit) }
-  claim funding.paid(shares) <= listed.sum(limit => cents(grants, expenses, limit))
+  require every limit in limits { limit_list.has(limit) }
+  claim funding.paid(shares) <= limit_list.sum(limit => cents(grants, expenses, limit))
 
   // Each share counts in full against its expense, its grant's total or its grant's cap.
-  prove every share in shares { share.amount.units <= charges_of(expenses, share, listed) } by {
+  prove every share in shares {
+    share.amount.units <= charges_of(expenses, share, limit_list)
+  } by {
     if not limits.has(:amount(share.expense)) and not limits.has(:total(share.grant)) {
-      charged_in_full(expenses, share, listed, :cap(share.grant, expenses[share.expense].category))
+      charged_in_full(
+        expenses,
+        share,
+        limit_list,
+        :cap(share.grant, expenses[share.expense].category),
+      )
     }
   }
 
   // The shares are allowed, so they keep each limit.
-  prove every limit in listed {
+  prove every limit in limit_list {
     charges_to(expenses, shares, limit) <= cents(grants, expenses, limit)
   }
 
   sum_by_rows_or_columns(
     shares,
-    listed,
+    limit_list,
     (share, limit) => charge(expenses, share, limit),
-    share => charges_of(expenses, share, listed),
+    share => charges_of(expenses, share, limit_list),
     limit => charges_to(expenses, shares, limit),
   )
 }
 
-proof fn charged_in_full(expenses: [Expense], share: Share, listed: [Limit], limit: Limit) {
-  require listed.has(limit)
-  claim charge(expenses, share, limit) <= charges_of(expenses, share, listed)
+proof fn charged_in_full(expenses: [Expense], share: Share, limit_list: [Limit], limit: Limit) {
+  require limit_list.has(limit)
+  claim charge(expenses, share, limit) <= charges_of(expenses, share, limit_list)
 }

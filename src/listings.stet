@@ -19,9 +19,12 @@ pub fn of(grants: [Grant]) -> Listings {
 // Whether each category has all the grants that list it, and no others.
 pub spec fn are_of(grants: [Grant], listings: Listings) -> Bool {
   (every at, grant in grants {
-    every category, _ in grant.caps { listings.get(category) is some(listed) and listed.has(at) }
+    every category, _ in grant.caps {
+      listings.get(category) is some(positions) and positions.has(at)
+    }
   })
-    and every category, listed in listings {
-      listed.size > 0 and every at in listed { at < grants.size and grants[at].caps.has(category) }
+    and every category, positions in listings {
+      positions.size > 0
+        and every at in positions { at < grants.size and grants[at].caps.has(category) }
     }
 }

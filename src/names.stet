@@ -5,16 +5,21 @@ import unicode
 // often brings no-break spaces and invisible marks with it, so those don't count, and nor does
 // case, or whether an apostrophe is curly. The key is in lower case, with one space between words.
 pub fn key(name: Str) -> Text {
-  folded = column_key(name)
+  folded = fold(name)
   if folded.is_ascii() { folded } else { folded.replace("‘", "'").replace("’", "'") }
 }
 
-// No column that's read has an apostrophe, so matching those would only refuse more files.
-pub fn column_key(name: Str) -> Text { unicode.name_key(tidy(name)) }
+// Like `key`, but a curly apostrophe isn't a straight one. Two columns with the same key are
+// refused, and a file shouldn't be refused for having both Donor's and Donor’s, which are never
+// read.
+pub fn heading_key(heading: Str) -> Text { fold(heading) }
 
 // How a category is shown. A key won't do for that, since it has ss for ß, and σ for a final ς.
 pub fn shown(name: Str) -> Text { unicode.lower(tidy(name)) }
 
+fn fold(name: Str) -> Text { unicode.name_key(tidy(name)) }
+
+// Leaves out invisible characters, and has one space between words.
 fn tidy(name: Str) -> Text {
   var visible = ""
   for character in name.chars {

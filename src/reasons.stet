@@ -53,7 +53,7 @@ pub fn explain(
   claim result.size == expenses.size
   claim every at, reason in result { is_explained(reason, grants, expenses, shares, at) }
 
-  listed = listings.of(grants)
+  grant_index = listings.of(grants)
 
   // Expenses with the same date and category have the same payers, so they share a reason.
   var known = Map<(time.Date, Category), Reason>(), reasons = List<Reason?>()
@@ -70,7 +70,7 @@ pub fn explain(
     }
 
     key = (expense.date, expense.category)
-    reason = known.get(key) else reason_for(grants, listed, expenses, shares, left, expense)
+    reason = known.get(key) else reason_for(grants, grant_index, expenses, shares, left, expense)
     known[key] = reason
     reasons.push(reason)
   }
@@ -80,16 +80,16 @@ pub fn explain(
 
 fn reason_for(
   grants: [Grant],
-  listed: Listings,
+  grant_index: Listings,
   expenses: [Expense],
   shares: [Share],
   left: Balances,
   expense: Expense,
 ) -> Reason {
-  proved require audit.is_left(grants, expenses, shares, left), listings.are_of(grants, listed)
+  proved require audit.is_left(grants, expenses, shares, left), listings.are_of(grants, grant_index)
   claim is_true(result, grants, expenses, shares, expense)
 
-  candidates = listed.get(expense.category) else return :no_category
+  candidates = grant_index.get(expense.category) else return :no_category
   if not candidates.any(at => grants[at].may_pay(expense)) { return :outside_dates }
 
   has_room = candidates.any(at => {

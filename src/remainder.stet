@@ -2,7 +2,7 @@
 // shares.
 import ../audit { Balances, Plan }
 import ../funding { Category, Expense, Grant, Money, Rival, Share }
-import ./ledger
+import ./bookings
 
 // The same grants and expenses, with only the totals, caps and costs that are left.
 pub fn books(grants: [Grant], expenses: [Expense], left: Balances) -> (List<Grant>, List<Expense>) {
@@ -57,7 +57,7 @@ pub proof fn whole_holds(
   require are_left(grants, expenses, booked, open_grants, open_expenses)
   require funding.is_allowed(open_grants, open_expenses, rest.shares)
   require audit.adds_up(open_grants, open_expenses, rest)
-  require funding.has_no_pair_twice(whole), ledger.is_merged(whole, booked, rest.shares)
+  require funding.has_no_pair_twice(whole), bookings.is_merged(whole, booked, rest.shares)
   claim funding.is_allowed(grants, expenses, whole)
   claim audit.is_uncovered(expenses, whole, rest.uncovered)
   claim audit.is_returned(grants, whole, rest.returned)
@@ -80,7 +80,7 @@ proof fn merged_is_sum(
 ) {
   require funding.pays_only_eligible_costs(grants, expenses, part)
   require funding.pays_only_eligible_costs(grants, expenses, rest)
-  require funding.has_no_pair_twice(whole), ledger.is_merged(whole, part, rest)
+  require funding.has_no_pair_twice(whole), bookings.is_merged(whole, part, rest)
   claim is_sum(expenses, whole, part, rest)
   claim funding.pays_only_eligible_costs(grants, expenses, whole)
 

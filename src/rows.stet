@@ -20,7 +20,7 @@ pub fn each_row(
   text: Str,
   columns: [Str],
   visit: fn(Row) fails SheetError,
-  column_of: fn(Str) -> Text = names.column_key,
+  column_of: fn(Str) -> Text = names.heading_key,
 ) fails SheetError {
   {
     var reader = csv.named_reader(text, ',')

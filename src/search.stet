@@ -24,12 +24,12 @@ pub fn propose(grants: [Grant], expenses: [Expense]) -> Proposal {
   grant_nodes = grants.map(_ => network.add_node())
   order = spending_order(grants)
   turns = positions(grants.size).sorted_by(turn => order[turn])  // Each grant's place in the order.
-  listed = listings.of(grants)
+  grant_index = listings.of(grants)
 
   var all_lines = List<Line>(), pools = List<Pool>()
   for category, members in by_category(expenses) {
     var lines = List<Line>()
-    for grant in listed.get(category)?.sorted_by(at => turns[at]) else [] {
+    for grant in grant_index.get(category)?.sorted_by(at => turns[at]) else [] {
       node = network.add_node()
       _ = network.add_edge(grant_nodes[grant], node, grants[grant].caps[category].units)
       lines.push(Line { grant, category, node })

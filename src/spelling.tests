@@ -141,9 +141,9 @@ fn shares_from_file(
   }
 
   rng.shuffle(edit rows)
-  listed = sheets.read_grants("grant,total,start,end,category,cap\n{rows.join("\n")}")
-  shares = allocate.plan(listed, expenses).shares
-  shares.map(share => (share.expense, listed[share.grant].total, share.amount)).sorted()
+  from_file = sheets.read_grants("grant,total,start,end,category,cap\n{rows.join("\n")}")
+  shares = allocate.plan(from_file, expenses).shares
+  shares.map(share => (share.expense, from_file[share.grant].total, share.amount)).sorted()
 }
 
 // With just three days, grants often end together. Each has a total of its own, to be known by.

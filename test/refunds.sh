@@ -1,5 +1,5 @@
 #!/bin/sh
-# Plans a ledger of 200,000 expenses and as many refunds with the built program. It has to print
+# Plans a file of 200,000 expenses and as many refunds with the built program. It has to print
 # just what it does for the same expenses, corrected by hand.
 set -e
 
@@ -19,14 +19,14 @@ awk '
     # Each refund names any expense, above it or below, and one in ten takes all that is left.
     count = 200000
     for (e = 0; e < count; e++) left[e] = gross[e] = int(rand() * 100000)
-    print "id,date,category,amount,refund_of" > "ledger.csv"
+    print "id,date,category,amount,refund_of" > "with_refunds.csv"
     for (e = 0; e < count; e++) {
       start_of_row[e] = "E" e "," date(int(rand() * 336)) ",c" int(rand() * 30)
-      print start_of_row[e] "," money(gross[e]) "," > "ledger.csv"
+      print start_of_row[e] "," money(gross[e]) "," > "with_refunds.csv"
       named = int(rand() * count)
       back = rand() < 0.1 ? left[named] : int(rand() * left[named])
       left[named] -= back
-      print "R" e "," date(int(rand() * 336)) ",,-" money(back) ",e" named > "ledger.csv"
+      print "R" e "," date(int(rand() * 336)) ",,-" money(back) ",e" named > "with_refunds.csv"
     }
 
     print "id,date,category,amount" > "corrected.csv"
@@ -37,6 +37,6 @@ awk '
 plan() { (ulimit -t 30; "$PROGRAM" "$@"); }
 
 plan grants.csv corrected.csv > by_hand.txt
-plan grants.csv ledger.csv > refunded.txt
+plan grants.csv with_refunds.csv > refunded.txt
 cmp by_hand.txt refunded.txt
 [ "$(wc -l < refunded.txt)" -gt 150000 ]

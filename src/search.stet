@@ -18,41 +18,26 @@ type Line { grant: Size, category: Category, node: Size }
 type Payer { grant: Size, edge: Size }
 type Pool { node: Size, expenses: List<Size>, payers: List<Payer> }  // The oldest expense is first.
 
+// The books as a network, and what its nodes stand for.
+type Model {
+  network: flow.Network,
+  grant_nodes: List<Size>,
+  lines: List<Line> = [],
+  pools: List<Pool> = [],
+}
+
 // The expenses' sum has to be less than the largest Int, which stands for "no limit" on an edge.
 pub fn propose(grants: [Grant], expenses: [Expense]) -> Proposal {
-  var network = flow.Network.new()
-  grant_nodes = grants.map(_ => network.add_node())
   order = spending_order(grants)
-  turns = positions(grants.size).sorted_by(turn => order[turn])  // Each grant's place in the order.
-  grant_index = listings.of(grants)
-
-  var all_lines = List<Line>(), pools = List<Pool>()
-  for category, members in by_category(expenses) {
-    var lines = List<Line>()
-    for grant in grant_index.get(category)?.sorted_by(at => turns[at]) else [] {
-      node = network.add_node()
-      _ = network.add_edge(grant_nodes[grant], node, grants[grant].caps[category].units)
-      lines.push(Line { grant, category, node })
-    }
-
-    // The runs before and after a short grant can have the same payers. The older one is covered
-    // first because its edges are added first, and no flow is ever taken back from the sink.
-    for run in runs_with_same_payers(grants, expenses, lines, members) {
-      eligible = lines.filter(line => grants[line.grant].may_pay(expenses[run[0]]))
-      pools.push(add_pool(edit network, expenses, run, eligible))
-    }
-
-    all_lines.append(lines)
-  }
-
+  var model = Model(grants, expenses, order)
   for grant in order {
-    _ = network.send(grant_nodes[grant], grants[grant].total.units)
+    _ = model.network.send(model.grant_nodes[grant], grants[grant].total.units)
   }
 
-  shares = pools.flat_map(pool => share_out(network, expenses, pool))
+  shares = model.pools.flat_map(pool => share_out(model.network, expenses, pool))
   Proposal {
     shares: shares.sorted_by(share => (share.expense, share.grant)),
-    bottleneck: minimum_cut(network, grant_nodes, all_lines, pools),
+    bottleneck: model.minimum_cut(),
   }
 }
 
@@ -60,7 +45,68 @@ pub fn propose(grants: [Grant], expenses: [Expense]) -> Proposal {
 // left over is on the grants that have the longest to find other costs. A grant's name is
 // spelled as on its first row, so only its key is the same in any order of the rows.
 fn spending_order(grants: [Grant]) -> List<Size> {
-  positions(grants.size).sorted_by(at => (grants[at].end, names.key(grants[at].name)))
+  positions = List.filled_by(grants.size, at => Size(at))
+  positions.sorted_by(at => (grants[at].end, names.key(grants[at].name)))
+}
+
+// For each grant, its place in the order.
+fn ranks_in(order: [Size]) -> List<Size> {
+  var ranks = List.filled(order.size, Size(0))
+  for rank, grant in order { ranks[grant] = rank }
+  ranks
+}
+
+// ## Building the network
+
+fn Model.new(grants: [Grant], expenses: [Expense], order: [Size]) -> Model {
+  var network = flow.Network.new()
+  grant_nodes = grants.map(_ => network.add_node())
+  var model = Model { network, grant_nodes }
+
+  ranks = ranks_in(order)
+  grant_index = listings.of(grants)
+  for category, members in by_category(expenses) {
+    payers = grant_index.get(category)?.sorted_by(grant => ranks[grant]) else []
+    model.add_category(grants, expenses, category, payers, members)
+  }
+
+  model
+}
+
+// Adds a line for each of the category's grants, and pools for its expenses.
+fn Model.add_category(
+  edit self,
+  grants: [Grant],
+  expenses: [Expense],
+  category: Category,
+  payers: [Size],
+  members: [Size],
+) {
+  lines = payers.map(grant => @add_line(grant, category, grants[grant].caps[category]))
+
+  // The runs before and after a short grant can have the same payers. The older one is covered
+  // first because its edges are added first, and no flow is ever taken back from the sink.
+  for run in runs_with_same_payers(grants, expenses, lines, members) {
+    @add_pool(expenses, run, lines.filter(line => grants[line.grant].may_pay(expenses[run[0]])))
+  }
+
+  @lines.append(lines)
+}
+
+fn Model.add_line(edit self, grant: Size, category: Category, cap: Amount) -> Line {
+  node = @network.add_node()
+  _ = @network.add_edge(@grant_nodes[grant], node, cap.units)
+  Line { grant, category, node }
+}
+
+fn Model.add_pool(edit self, expenses: [Expense], members: [Size], lines: [Line]) {
+  node = @network.add_node()
+  _ = @network.add_edge(node, flow.sink, members.sum(at => expenses[at].amount.units))
+  payers = lines.map(line => {
+    Payer { grant: line.grant, edge: @network.add_edge(line.node, node, Int.max_value()) }
+  })
+
+  @pools.push(Pool { node, expenses: members, payers })
 }
 
 // Each category's expenses, oldest first. The order of the input has no effect on this.
@@ -70,8 +116,6 @@ fn by_category(expenses: [Expense]) -> Map<Category, List<Size>> {
   keys.sort()
   keys.map(key => key.2).group_by(at => expenses[at].category)
 }
-
-fn positions(count: Size) -> List<Size> { List.filled_by(count, at => Size(at)) }
 
 // Cuts a category's expenses, which are in order of date, wherever one of its grants starts or
 // ends.
@@ -90,20 +134,7 @@ fn started_and_ended(starts: [time.Date], ends: [time.Date], date: time.Date) ->
   (starts.partition_point(start => start <= date), ends.partition_point(end => end < date))
 }
 
-fn add_pool(
-  edit network: flow.Network,
-  expenses: [Expense],
-  members: [Size],
-  lines: [Line],
-) -> Pool {
-  node = network.add_node()
-  _ = network.add_edge(node, flow.sink, members.sum(at => expenses[at].amount.units))
-  payers = lines.map(line => {
-    Payer { grant: line.grant, edge: network.add_edge(line.node, node, Int.max_value()) }
-  })
-
-  Pool { node, expenses: members, payers }
-}
+// ## Reading the flow
 
 // Hands each grant's payment to the pool's expenses, oldest first. An expense is only split where
 // one grant's payment runs out.
@@ -125,25 +156,20 @@ fn share_out(network: flow.Network, expenses: [Expense], pool: Pool) -> List<Sha
 }
 
 // The limits that separate the money that's stuck from the costs that are uncovered. All are full.
-fn minimum_cut(
-  network: flow.Network,
-  grant_nodes: [Size],
-  lines: [Line],
-  pools: [Pool],
-) -> Set<Limit> {
+fn Model.minimum_cut(self) -> Set<Limit> {
   var cut = Set<Limit>()
-  for grant, node in grant_nodes {
-    if not network.is_stuck(node) { cut.add(:total(grant)) }
+  for grant, node in @grant_nodes {
+    if not @network.is_stuck(node) { cut.add(:total(grant)) }
   }
 
-  for line in lines {
-    if network.is_stuck(grant_nodes[line.grant]) and not network.is_stuck(line.node) {
+  for line in @lines {
+    if @network.is_stuck(@grant_nodes[line.grant]) and not @network.is_stuck(line.node) {
       cut.add(:cap(line.grant, line.category))
     }
   }
 
-  for pool in pools {
-    if network.is_stuck(pool.node) { cut.extend(pool.expenses.map(at => Limit.amount(at))) }
+  for pool in @pools {
+    if @network.is_stuck(pool.node) { cut.extend(pool.expenses.map(at => Limit.amount(at))) }
   }
 
   cut

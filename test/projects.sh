@@ -2,6 +2,8 @@
 # Books that are coded by project, in which each grant has categories of its own, take about as long
 # when money is short as when it's ample.
 set -e
+. "$(dirname "$0")/helpers.sh"
+cpu_seconds=60
 
 # Writes COUNT expenses of 100.00, spread evenly over CATEGORIES and the year.
 write_expenses() {
@@ -26,7 +28,7 @@ grants() {
 cost() {
   name=$1
   shift
-  (ulimit -t 60; "$PROGRAM" "$name.csv" expenses.csv "$@" > "$name.out" && times > times.txt) || exit 1
+  (plan "$name.csv" expenses.csv "$@" > "$name.out" && times > times.txt) || exit 1
   awk -F '[ms ]' 'NR == 2 { printf "%d\n", 1000 * (60 * ($1 + $4) + $2 + $5) }' times.txt
 }
 
@@ -41,14 +43,14 @@ expect_like() {
 write_expenses 100000 25000
 grants 1 25000 10000000 400 2027-12-31 > one.csv
 one=$(cost one)
-"$PROGRAM" one.csv expenses.csv --csv > booked.csv
+plan one.csv expenses.csv --csv > booked.csv
 one_booked=$(cost one --booked booked.csv)
 while read -r count total cap end why; do
   grants "$count" 5 "$total" "$cap" "$end" > many.csv
   many=$(cost many)
   expect_like "$why" "$many" "$one"
   grep -q "$why" many.out
-  "$PROGRAM" many.csv expenses.csv --csv > booked.csv
+  plan many.csv expenses.csv --csv > booked.csv
   many=$(cost many --booked booked.csv)
   expect_like "$why, booked" "$many" "$one_booked"
 done <<END
